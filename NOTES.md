@@ -1,0 +1,15 @@
+# Notes
+
+## Open questions about the spec
+- **What if a patch is never confirmed?** The spec keeps the old pages until then, but doesn't say what for. Here the supervisor may roll the patch back instead, and tasks return to the old code by the same rule that moved them.
+- **What if a stack has an address that's in no known routine?** The stack may have been unwound wrongly, and could be hiding a changed routine. So the task stays where it is, and the supervisor is told the address.
+- **Does "constant time" cover reading the stack?** It can't, so here it covers the switch. The check before it takes time in proportion to the stack's depth, and to nothing else.
+
+## Rules that must always hold
+1. A task never switches views while a changed routine is on its stack, and it switches at its first checkpoint outside them all.
+2. Data written through either view is visible through both at once.
+3. Old pages are freed only after the last task has left them and the patch has been confirmed.
+4. The two views differ only in the changed routines, and a task that hasn't switched sees none of the patch.
+5. Switching takes constant time, however many tasks, pages and routines there are.
+6. The supervisor's list has exactly the tasks that are holding up the update, each with its reason.
+7. A call that's refused changes nothing.
