@@ -1,0 +1,56 @@
+// Pages 1 and 2 are data, and pages 0 and 3 aren't mapped.
+fn two_data_pages() -> Memory {
+  var memory = Memory.new(4 * page_size)
+  memory.map_data(page_size, 2 * page_size)
+  memory
+}
+
+fn Memory.bytes(self, address: Int, size: Size) -> List<u8> {
+  var into = List.filled(size, u8(0))
+  @read(address, edit into)
+  into
+}
+
+test "what's written is read back, inside a page or across two" {
+  var memory = two_data_pages()
+  address = 2 * page_size + each(-5..=1)
+  memory.write(address, [1, 2, 3])
+  expect memory.bytes(address - 1, 5) == [0, 1, 2, 3, 0]
+}
+
+test "a write that runs off the end changes nothing" {
+  var memory = two_data_pages()
+  expect memory.write(3 * page_size - 2, [1, 2, 3]) fails :unmapped(12_288)
+  expect memory.bytes(3 * page_size - 2, 2) == [0, 0]
+}
+
+test "a read that runs off the end leaves the buffer alone" {
+  var into = [u8(7); 3]
+  expect two_data_pages().read(3 * page_size - 2, edit into) fails :unmapped(12_288)
+  expect into == [7, 7, 7]
+}
+
+test "a wild address is a fault" {
+  var memory = two_data_pages()
+  address = each(Int.min_value(), -1, 0, page_size - 1, 4 * page_size, Int.max_value())
+  expect memory.bytes(address, 8) fails :unmapped(at) and at == address
+  expect memory.write(address, [1, 2]) fails :unmapped(at) and at == address
+}
+
+test "an access of no bytes never faults" {
+  var memory = two_data_pages()
+  address = each(-1, 0, page_size, Int.max_value())
+  expect memory.bytes(address, 0) == [] and memory.write(address, []) succeeds
+}
+
+test "a bad mapping is refused whole" {
+  var memory = two_data_pages()
+  expect memory.map_data(0, 0) fails :empty
+  expect memory.map_data(-page_size, page_size) fails :out_of_range
+  expect memory.map_data(3 * page_size, 2 * page_size) fails :out_of_range
+  expect memory.map_data(Int.max_value(), Int.max_value()) fails :out_of_range
+  expect memory.map_data(1, page_size) fails :not_aligned
+  expect memory.map_data(0, 100) fails :not_aligned
+  expect memory.map_data(0, 2 * page_size) fails :already_mapped(4096)
+  expect memory.pages_in_use() == 2
+}
