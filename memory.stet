@@ -1,16 +1,22 @@
-// Simulated memory, as a table of pages.
+// Simulated memory, as one table of pages that's seen through two views.
+//
+// Only a code page that a patch has changed has a frame for each view. Every other page has a
+// single frame, so there's no second copy of any data to keep in step.
 
 import hint
 
 pub const page_size = 4096
 
+pub type View = base | patched
+
 // Each case has the first address that couldn't be reached.
-pub type Fault = unmapped(Int)
+pub type Fault = unmapped(Int) | read_only(Int)
 
 Fault is Shown {
   fn text(self) -> Text {
     match self {
       :unmapped(address) => "address {address} isn't mapped"
+      :read_only(address) => "address {address} holds code, which can't be written"
     }
   }
 }
@@ -29,9 +35,10 @@ MapError is Shown {
 }
 
 type Frame = Box<[u8; page_size]>
-type Page = unmapped | data(Frame)
+type Page = unmapped | data(Frame) | code(Frame) | forked(Frame, Frame)  // base, patched
 
-pub type Memory { pages: List<Page> }
+// `forks` has the numbers of the forked pages, so that ending an update doesn't walk the table.
+pub type Memory { pages: List<Page>, forks: List<Size> = [] }
 
 // Returns a memory with nothing mapped. Its size is rounded up to whole pages.
 pub fn Memory.new(size: Size) -> Memory {
@@ -60,31 +67,100 @@ fn Memory.check_range(self, address: Int, size: Int) fails MapError {
 
 fn zeroed_frame() -> Frame { Box.of([0; page_size]) }
 
+// The part of an access that's inside one page.
+data Piece { page: Size, offset: Size, size: Size }
+
+inline fn first_piece(address: Int, size: Int) -> Piece {
+  offset = address % page_size
+  Piece { page: address / page_size, offset, size: min(page_size - offset, size) }
+}
+
+// Puts code in both views, and maps the pages that it needs. They may hold other code already.
+pub fn Memory.load_code(edit self, address: Int, code: [u8]) fails MapError {
+  require not @has_patch()
+
+  @check_range(address, code.size)
+  for number in address / page_size..(address + code.size).ceil_div(page_size) {
+    if @pages[number] is :data(_) { fail :already_mapped(number * page_size) }
+  }
+
+  var done = 0
+  while done < code.size {
+    Piece { page, offset, size } = first_piece(address + done, code.size - done)
+    if @pages[page] is :unmapped { @pages[page] = :code(zeroed_frame()) }
+    :code(frame) = edit @pages[page] else panic("the page isn't data, and none is forked")
+    frame.value[offset..offset + size].copy_from(code[done..done + size])
+    done += size
+  }
+}
+
+pub fn Memory.has_patch(self) -> Bool { not @forks.is_empty() }
+
+// Puts code in the patched view alone, and returns whether it differs from what was there. A page
+// is only copied if one of its bytes changes. The range has to be code.
+pub fn Memory.patch_code(edit self, address: Int, code: [u8]) -> Bool {
+  var done = 0, differs = false
+  while done < code.size {
+    Piece { page, offset, size } = first_piece(address + done, code.size - done)
+    present = @frame(:patched, address + done) else panic("only code is patched")
+    if present.value[offset..offset + size] != code[done..done + size] {
+      @fork(page)
+      :forked(_, frame) = edit @pages[page] else panic("only code is patched")
+      frame.value[offset..offset + size].copy_from(code[done..done + size])
+      differs = true
+    }
+
+    done += size
+  }
+
+  differs
+}
+
+fn Memory.fork(edit self, number: Size) {
+  if @pages[number] is :forked(_, _) { return }
+  :code(frame) = replace(edit @pages[number], :unmapped) else panic("only code is patched")
+  @pages[number] = :forked(copy frame, frame)
+  @forks.push(number)
+}
+
+// Makes both views show what `view` does, and returns how many pages that freed.
+pub fn Memory.keep_only(edit self, view: View) -> Size {
+  for number in @forks {
+    :forked(base, patched) =
+      replace(edit @pages[number], :unmapped) else panic("`forks` has each forked page once")
+    @pages[number] = :code(if view is :base { base } else { patched })
+  }
+
+  freed = @forks.size
+  @forks.clear()
+  freed
+}
+
 // Fills `into` with the bytes from `address` on. After a fault, `into` is as it was.
 // It's inline so that a read of a fixed size, inside one page, becomes one load.
-pub inline fn Memory.read(self, address: Int, edit into: [u8]) fails Fault {
+pub inline fn Memory.read(self, view: View, address: Int, edit into: [u8]) fails Fault {
   offset = address & (page_size - 1)
-  if offset + into.size <= page_size and @frame(address) is some(frame) {
+  if offset + into.size <= page_size and @frame(view, address) is some(frame) {
     into.copy_from(frame.value[offset..offset + into.size])
   } else {
-    @read_pages(address, edit into)
+    @read_pages(view, address, edit into)
   }
 }
 
-fn Memory.read_pages(self, address: Int, edit into: [u8]) fails Fault {
+fn Memory.read_pages(self, view: View, address: Int, edit into: [u8]) fails Fault {
   hint.no_inline()
-  if @first_denied(address, into.size) is some(denied) { fail :unmapped(denied) }
+  @check_access(:reading, address, into.size)
   var done = 0
   while done < into.size {
-    frame = @frame(address + done) else panic("every page was checked")
-    offset = (address + done) % page_size
-    count = min(page_size - offset, into.size - done)
-    into[done..done + count].copy_from(frame.value[offset..offset + count])
-    done += count
+    Piece { offset, size, .. } = first_piece(address + done, into.size - done)
+    frame = @frame(view, address + done) else panic("every page was checked")
+    into[done..done + size].copy_from(frame.value[offset..offset + size])
+    done += size
   }
 }
 
-// Writes all of the bytes, or after a fault none of them.
+// Writes all of the bytes, or after a fault none of them. It takes no view, since only data can be
+// written, and both views have the same frames for that.
 pub inline fn Memory.write(edit self, address: Int, bytes: [u8]) fails Fault {
   offset = address & (page_size - 1)
   if offset + bytes.size <= page_size and 0 <= address < @size() {
@@ -99,36 +175,42 @@ pub inline fn Memory.write(edit self, address: Int, bytes: [u8]) fails Fault {
 
 fn Memory.write_pages(edit self, address: Int, bytes: [u8]) fails Fault {
   hint.no_inline()
-  if @first_denied(address, bytes.size) is some(denied) { fail :unmapped(denied) }
+  @check_access(:writing, address, bytes.size)
   var done = 0
   while done < bytes.size {
-    :data(frame) = edit @pages[(address + done) / page_size] else panic("every page was checked")
-    offset = (address + done) % page_size
-    count = min(page_size - offset, bytes.size - done)
-    frame.value[offset..offset + count].copy_from(bytes[done..done + count])
-    done += count
+    Piece { page, offset, size } = first_piece(address + done, bytes.size - done)
+    :data(frame) = edit @pages[page] else panic("every page was checked")
+    frame.value[offset..offset + size].copy_from(bytes[done..done + size])
+    done += size
   }
 }
 
-inline fn Memory.frame(self, address: Int) -> read Frame? {
+inline fn Memory.frame(self, view: View, address: Int) -> read Frame? {
   if not 0 <= address < @size() { return none }
   match @pages[address / page_size] {
     :unmapped => none
-    :data(frame) => frame
+    :data(frame) | :code(frame) => frame
+    :forked(base, patched) => if view is :base { base } else { patched }
   }
 }
 
-// Returns the first of `size` addresses that can't be reached, if there is one.
-fn Memory.first_denied(self, address: Int, size: Size) -> Int? {
+type Access = reading | writing
+
+fn Memory.check_access(self, access: Access, address: Int, size: Size) fails Fault {
   var done = 0
   while done < size {
     at = address + done
-    if @frame(at) is none { return at }
+    if not 0 <= at < @size() or @pages[at / page_size] is :unmapped { fail :unmapped(at) }
+    if access is :writing and @pages[at / page_size] is not :data(_) { fail :read_only(at) }
     done += page_size - at % page_size
   }
-
-  none
 }
 
 // How many pages' worth of bytes are allocated. It walks the page table.
-pub fn Memory.pages_in_use(self) -> Int { @pages.count(page => page is :data(_)) }
+pub fn Memory.pages_in_use(self) -> Int {
+  @pages.sum(page => match page {
+    :unmapped => 0
+    :data(_) | :code(_) => 1
+    :forked(_, _) => 2
+  })
+}

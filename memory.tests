@@ -5,9 +5,9 @@ fn two_data_pages() -> Memory {
   memory
 }
 
-fn Memory.bytes(self, address: Int, size: Size) -> List<u8> {
+fn Memory.bytes(self, address: Int, size: Size, view: View = :base) -> List<u8> {
   var into = List.filled(size, u8(0))
-  @read(address, edit into)
+  @read(view, address, edit into)
   into
 }
 
@@ -26,7 +26,7 @@ test "a write that runs off the end changes nothing" {
 
 test "a read that runs off the end leaves the buffer alone" {
   var into = [u8(7); 3]
-  expect two_data_pages().read(3 * page_size - 2, edit into) fails :unmapped(12_288)
+  expect two_data_pages().read(:base, 3 * page_size - 2, edit into) fails :unmapped(12_288)
   expect into == [7, 7, 7]
 }
 
@@ -53,4 +53,52 @@ test "a bad mapping is refused whole" {
   expect memory.map_data(0, 100) fails :not_aligned
   expect memory.map_data(0, 2 * page_size) fails :already_mapped(4096)
   expect memory.pages_in_use() == 2
+}
+
+// Pages 0 to 2 are code that's all ones, and page 3 is data.
+fn code_then_data() -> Memory {
+  var memory = Memory.new(4 * page_size)
+  memory.load_code(0, List.filled(3 * page_size, u8(1)))
+  memory.map_data(3 * page_size, page_size)
+  memory
+}
+
+test "code can share a page with code, but not with data" {
+  var memory = two_data_pages()
+  memory.load_code(10, [1, 2])
+  memory.load_code(12, [3])
+  expect memory.load_code(page_size - 1, [4, 5]) fails :already_mapped(4096)
+  expect memory.map_data(0, page_size) fails :already_mapped(0)
+  expect memory.bytes(9, 5, each(View.all)) == [0, 1, 2, 3, 0]
+  expect memory.bytes(page_size - 1, 2) == [0, 0] and memory.pages_in_use() == 3
+}
+
+test "code can't be written, patched or not" {
+  var memory = code_then_data()
+  if each(false, true) { _ = memory.patch_code(2 * page_size, [9]) }
+  expect memory.write(3 * page_size - 1, [5, 5]) fails :read_only(12_287)
+  expect memory.bytes(3 * page_size - 1, 2, each(View.all)) == [1, 0]
+}
+
+test "a patch shows in the patched view alone" {
+  var memory = code_then_data()
+  expect memory.patch_code(page_size - 1, [2, 3]) and memory.patch_code(page_size + 2, [4])
+  expect memory.bytes(page_size - 2, 5, :base) == [1, 1, 1, 1, 1]
+  expect memory.bytes(page_size - 2, 5, :patched) == [1, 2, 3, 1, 4]
+  expect memory.pages_in_use() == 6
+}
+
+test "only a page whose bytes change is copied" {
+  var memory = code_then_data(), code = List.filled(3 * page_size, u8(1))
+  expect not memory.patch_code(0, code) and not memory.has_patch()
+  code[page_size] = 2
+  expect memory.patch_code(0, code) and memory.pages_in_use() == 5
+}
+
+test "keeping one view frees the other's pages" {
+  var memory = code_then_data()
+  _ = memory.patch_code(page_size - 1, [2, 2])
+  (kept, byte) = each((View.base, u8(1)), (View.patched, u8(2)))
+  expect memory.keep_only(kept) == 2 and memory.pages_in_use() == 4
+  expect memory.bytes(page_size - 1, 2, each(View.all)) == [byte, byte]
 }
