@@ -1,0 +1,108 @@
+// The running tasks, and which of them have yet to cross to the other view.
+//
+// Each task is on one of two sides, and one side is the target. Starting an update or reversing it
+// only changes which side that is, so neither has to visit the tasks.
+
+// Refers to one task. Once that has exited, the id never refers to another.
+pub type TaskId { index: Size, generation: Size }
+
+TaskId is Equal
+
+pub data NoSuchTask {}
+
+NoSuchTask is Shown {
+  fn text(self) -> Text { "the task has exited" }
+}
+
+pub type Side = left | right
+
+pub fn Side.other(self) -> Side {
+  if self is :left { :right } else { :left }
+}
+
+// The frame that kept a task from crossing. `routine` is none if the address is in no routine.
+pub data Blocker { address: Int, routine: Size? }
+
+// A blocker only counts in the round that it was seen in.
+data Hold { round: Size, blocker: Blocker }
+
+data Task { side: Side, name: Text, hold: Hold? = none }
+
+// The generation counts the tasks that have exited from this slot.
+data Slot { generation: Size, task: Task? }
+
+pub type Roster {
+  slots: List<Slot> = [],
+  vacant: List<Size> = [],
+  round: Size = 0,
+  pub readonly target: Side = :left,
+  pub readonly size: Size = 0,
+  // How many tasks aren't on the target side.
+  pub readonly behind: Size = 0,
+}
+
+// A task that's behind. `blocker` is none if it hasn't been held since the target last changed.
+pub data Straggler { id: TaskId, name: Str, blocker: Blocker? }
+
+pub fn Roster.new() -> Roster { Roster {} }
+
+// Adds a task on the target side.
+pub fn Roster.add(edit self, name: Str) -> TaskId {
+  index = @vacant.pop() else {
+    @slots.push(Slot { generation: 0, task: none })
+    @slots.size - 1
+  }
+
+  @slots[index].task = Task { side: @target, name }
+  @size += 1
+  TaskId { index, generation: @slots[index].generation }
+}
+
+pub fn Roster.remove(edit self, id: TaskId) fails NoSuchTask {
+  side = @side(id) else fail NoSuchTask {}
+  @slots[id.index] = Slot { generation: id.generation + 1, task: none }
+  @vacant.push(id.index)
+  @size -= 1
+  if side != @target { @behind -= 1 }
+}
+
+// Returns none if the task has exited.
+pub inline fn Roster.side(self, id: TaskId) -> Side? {
+  slot = try @slots.get(id.index)
+  if slot.generation == id.generation { slot.task?.side } else { none }
+}
+
+// Makes the other side the target, so that the tasks that were behind aren't, and the rest are.
+pub fn Roster.turn_around(edit self) {
+  @target = @target.other()
+  @behind = @size - @behind
+  @round += 1
+}
+
+// Moves a task to the target side. This is the whole of a switch.
+pub fn Roster.cross(edit self, id: TaskId) {
+  require @side(id) == @target.other()
+
+  if edit @slots[id.index].task is some(task) { task.side = @target }
+  @behind -= 1
+}
+
+// Records why a task can't cross yet.
+pub fn Roster.hold(edit self, id: TaskId, blocker: Blocker) {
+  require @side(id) == @target.other()
+
+  if edit @slots[id.index].task is some(task) { task.hold = Hold { round: @round, blocker } }
+}
+
+pub fn Roster.stragglers(self) -> List<Straggler> {
+  var found = List<Straggler>()
+  for index, slot in @slots {
+    if slot.task is some(task) and task.side != @target {
+      blocker = if task.hold is some(hold) and hold.round == @round { hold.blocker } else { none }
+      id = TaskId { index, generation: slot.generation }
+      found.push(Straggler { id, name: task.name, blocker })
+    }
+  }
+
+  found
+}
