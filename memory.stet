@@ -60,7 +60,7 @@ pub fn Memory.map_data(edit self, address: Int, size: Int) fails MapError {
   for number in first..end { @pages[number] = :data(zeroed_frame()) }
 }
 
-fn Memory.check_range(self, address: Int, size: Int) fails MapError {
+pub fn Memory.check_range(self, address: Int, size: Int) fails MapError {
   if size < 1 { fail :empty }
   if address < 0 or address > @size() - size { fail :out_of_range }
 }

@@ -17,6 +17,8 @@ pub type Routines {
   by_page: List<List<Span>> = [],
 }
 
+pub fn Routines.new() -> Routines { Routines {} }
+
 pub fn Routines.named(self, name: Str) -> Size? { @by_name.get(name) }
 
 // Returns the id of the routine that has this address.
