@@ -2,8 +2,11 @@
 
 pub module
 
+part update
+
+import bitset { BitSet }
 import ./memory { Memory }
-import ./roster { Roster, Side }
+import ./roster { Blocker, Roster, Side }
 import ./routines { Routines }
 
 pub const page_size = memory.page_size
@@ -14,11 +17,12 @@ pub type MapError = memory.MapError
 pub type TaskId = roster.TaskId
 pub type NoSuchTask = roster.NoSuchTask
 
-pub type LoadError = name_taken | overlaps(Text)
+pub type LoadError = update_in_progress | name_taken | overlaps(Text)
 
 LoadError is Shown {
   fn text(self) -> Text {
     match self {
+      :update_in_progress => "a routine can't be loaded during an update"
       :name_taken => "a routine already has that name"
       :overlaps(name) => "the routine would overlap {name}"
     }
@@ -31,6 +35,9 @@ pub type Machine {
   tasks: Roster,
   // The tasks on this side see the base view, and the rest see the patched one.
   base_side: Side,
+  pub readonly stage: Stage = :idle,
+  // The ids of the routines whose bytes differ between the views.
+  changed: BitSet = BitSet.new(),
 }
 
 // Returns a machine with nothing mapped, whose addresses run from 0 up to `size`, rounded up to
@@ -49,6 +56,7 @@ pub fn Machine.map_data(edit self, address: Int, size: Int) fails MapError {
 // that it touches become code pages, which can't also hold data.
 pub fn Machine.load(edit self, name: Str, address: Int, code: [u8], spare: Size = 0)
     fails LoadError | MapError {
+  if @stage is not :idle { fail LoadError.update_in_progress }
   size = code.size + spare
   @memory.check_range(address, size)
   if @routines.named(name) is not none { fail LoadError.name_taken }
@@ -71,7 +79,8 @@ fn padded(code: [u8], size: Size) -> List<u8> {
 // How many pages are allocated, counting both copies of a patched one. It walks the page table.
 pub fn Machine.pages_in_use(self) -> Int { @memory.pages_in_use() }
 
-// Adds a task whose stack is empty. The name is only for reports, and needn't be unique.
+// Adds a task whose stack is empty, so during an update it starts in the view that the others are
+// moving to. The name is only for reports, and needn't be unique.
 pub fn Machine.spawn(edit self, name: Str) -> TaskId { @tasks.add(name) }
 
 pub fn Machine.exit(edit self, task: TaskId) fails NoSuchTask { @tasks.remove(task) }

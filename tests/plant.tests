@@ -1,5 +1,5 @@
 // A small machine that the other tests share. They see only what a user of the package does.
-import livepatch { Machine, View }
+import livepatch { Change, Machine, View }
 
 pub const main_loop = 0x1000
 pub const weld = 0x1100
@@ -21,3 +21,5 @@ pub fn bytes_in(machine: Machine, view: View, address: Int, size: Size) -> List<
   machine.inspect(view, address, edit bytes)
   bytes
 }
+
+pub fn new_weld() -> List<Change> { [Change { routine: "weld", code: [9, 9] }] }

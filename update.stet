@@ -1,0 +1,100 @@
+// The life of an update: preparing the patched view, and moving tasks across.
+
+part of livepatch
+
+pub type Stage = idle | trial
+
+// New code for one routine. If it's shorter than the routine's room, the rest becomes zeros.
+pub data Change { routine: Text, code: List<u8> }
+
+pub type PatchError =
+  | update_in_progress
+  | no_such_routine(Text)
+  | listed_twice(Text)
+  | too_large(Text, Int)  // The number is the routine's room, in bytes.
+  | changes_nothing
+
+PatchError is Shown {
+  fn text(self) -> Text {
+    match self {
+      :update_in_progress => "the last update hasn't finished"
+      :no_such_routine(name) => "there's no routine named {name}"
+      :listed_twice(name) => "the patch has {name} twice"
+      :too_large(name, room) => "the new code for {name} doesn't fit in its {room} bytes"
+      :changes_nothing => "the patch has the same code as the machine"
+    }
+  }
+}
+
+// Prepares the patched view. No task sees it until that task reaches a safe checkpoint.
+// A routine whose bytes stay the same doesn't count as changed, so a patch may list every routine.
+pub fn Machine.begin(edit self, patch: [Change]) fails PatchError {
+  if @stage is not :idle { fail :update_in_progress }
+  ids = resolve(@routines, patch)
+  for position, change in patch {
+    id = ids[position]
+    routine = @routines.all[id]
+    code = padded(change.code, routine.end - routine.start)
+    if @memory.patch_code(routine.start, code) { @changed.add(id) }
+  }
+
+  if not @memory.has_patch() { fail :changes_nothing }
+  @stage = :trial
+  @tasks.turn_around()
+}
+
+// Checks a whole patch before any of it is applied, and returns the id of each change's routine.
+fn resolve(table: Routines, patch: [Change]) -> List<Size> fails PatchError {
+  var ids = List<Size>(), seen = Set<Size>()
+  for change in patch {
+    id = table.named(change.routine) else fail :no_such_routine(change.routine)
+    if not seen.add(id) { fail :listed_twice(change.routine) }
+    room = table.all[id].end - table.all[id].start
+    if change.code.size > room { fail :too_large(change.routine, room) }
+    ids.push(id)
+  }
+
+  ids
+}
+
+pub type Outcome =
+  | settled   // The task was already in the view that it should be in.
+  | switched  // It has just changed views, so drop any code that was cached or decoded for it.
+  | held      // It has to switch, but can't yet.
+
+// Reports a task's call stack, and switches its view if that's due and safe.
+//
+// `pc` is the address of the task's next instruction. `returns` has the return address of each call
+// that it's inside, outermost first. A task that's asleep can't report, so do it on its behalf.
+pub fn Machine.checkpoint(edit self, task: TaskId, pc: Int, returns: [Int]) -> Outcome
+    fails NoSuchTask {
+  side = @tasks.side(task) else fail NoSuchTask {}
+  if side == @tasks.target { return :settled }
+  if @outermost_blocker(pc, returns) is some(blocker) {
+    @tasks.hold(task, blocker)
+    return :held
+  }
+
+  @tasks.cross(task)
+  :switched
+}
+
+// The outermost frame is the one to report, since it's the last that the task will leave.
+fn Machine.outermost_blocker(self, pc: Int, returns: [Int]) -> Blocker? {
+  for address in returns {
+    // A return address follows its call, so it's past the end of a routine that ends in one.
+    routine = if address > 0 { @routines.at(address - 1) } else { none }
+    if not @is_safe(routine) { return Blocker { address, routine } }
+  }
+
+  routine = @routines.at(pc)
+  if @is_safe(routine) { none } else { Blocker { address: pc, routine } }
+}
+
+// A frame in no routine means that the stack can't be trusted, so it isn't safe.
+inline fn Machine.is_safe(self, routine: Size?) -> Bool {
+  routine is some(id) and not @changed.has(id)
+}
+
+// How many tasks have yet to switch. Unlike `holdouts`, it takes constant time.
+pub fn Machine.holdout_count(self) -> Size { @tasks.behind }
