@@ -98,3 +98,36 @@ inline fn Machine.is_safe(self, routine: Size?) -> Bool {
 
 // How many tasks have yet to switch. Unlike `holdouts`, it takes constant time.
 pub fn Machine.holdout_count(self) -> Size { @tasks.behind }
+
+// Why a task hasn't switched, as of its latest checkpoint. An address is as the task reported it.
+pub type Reason =
+  | no_checkpoint         // It hasn't reported since it became due to switch.
+  | inside(Text, Int)     // The outermost changed routine on its stack, and that frame's address.
+  | unknown_address(Int)  // A frame that's in no routine.
+
+pub data Holdout { task: TaskId, name: Text, reason: Reason }
+
+Holdout is Shown {
+  fn text(self) -> Text {
+    match @reason {
+      :no_checkpoint => "{@name} hasn't reached a checkpoint"
+      :inside(routine, address) => "{@name} is inside {routine}, at address {address}"
+      :unknown_address(address) => "{@name} has address {address} on its stack, in no known routine"
+    }
+  }
+}
+
+// Lists the tasks that are holding up the update, and why.
+pub fn Machine.holdouts(self) -> List<Holdout> {
+  @tasks.stragglers().map(straggler => Holdout {
+    task: straggler.id,
+    name: straggler.name,
+    reason: @reason(straggler.blocker),
+  })
+}
+
+fn Machine.reason(self, blocker: Blocker?) -> Reason {
+  Blocker { address, routine } = blocker else return :no_checkpoint
+  id = routine else return :unknown_address(address)
+  :inside(@routines.all[id].name, address)
+}
