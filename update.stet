@@ -1,8 +1,13 @@
-// The life of an update: preparing the patched view, and moving tasks across.
+// The life of an update: preparing the patched view, moving tasks across, and freeing the pages
+// that they left.
 
 part of livepatch
 
-pub type Stage = idle | trial
+pub type Stage =
+  | idle  // There's no update, and the two views are the same.
+  | trial  // Tasks are moving to the patched view, and the supervisor hasn't decided about it.
+  | confirmed  // Tasks are moving to the patched view, for good.
+  | rolling_back  // Tasks are moving back to the base view, for good.
 
 // New code for one routine. If it's shorter than the routine's room, the rest becomes zeros.
 pub data Change { routine: Text, code: List<u8> }
@@ -130,4 +135,66 @@ fn Machine.reason(self, blocker: Blocker?) -> Reason {
   Blocker { address, routine } = blocker else return :no_checkpoint
   id = routine else return :unknown_address(address)
   :inside(@routines.all[id].name, address)
+}
+
+pub type UpdateError =
+  | no_update
+  | already_confirmed
+  | already_rolling_back
+  | undecided
+  | tasks_remain(Int)
+
+UpdateError is Shown {
+  fn text(self) -> Text {
+    match self {
+      :no_update => "no update is in progress"
+      :already_confirmed => "the patch has been confirmed"
+      :already_rolling_back => "the patch is being rolled back"
+      :undecided => "the patch has been neither confirmed nor rolled back"
+      :tasks_remain(count) => "still waiting for {count.with_noun("task", "tasks")}"
+    }
+  }
+}
+
+// Accepts the patch, whether or not every task has switched yet. Repeating it does nothing.
+pub fn Machine.confirm(edit self) fails UpdateError {
+  match @stage {
+    :idle => fail :no_update
+    :trial | :confirmed => @stage = :confirmed
+    :rolling_back => fail :already_rolling_back
+  }
+}
+
+// Rejects the patch. The tasks that have switched go back, each at its next safe checkpoint.
+// Repeating it does nothing.
+pub fn Machine.roll_back(edit self) fails UpdateError {
+  match @stage {
+    :idle => fail :no_update
+    :trial => {
+      @stage = :rolling_back
+      @tasks.turn_around()
+    }
+    :confirmed => fail :already_confirmed
+    :rolling_back => {}
+  }
+}
+
+// Ends an update that's been decided and has no holdouts, and returns how many pages that freed.
+// The view that the tasks are in becomes the base.
+//
+// The last task's checkpoint doesn't do this, since that task's switch would then take longer for a
+// larger patch.
+pub fn Machine.finish(edit self) -> Size fails UpdateError {
+  kept: View = match @stage {
+    :idle => fail :no_update
+    :trial => fail :undecided
+    :confirmed => :patched
+    :rolling_back => :base
+  }
+
+  if @tasks.behind > 0 { fail :tasks_remain(@tasks.behind) }
+  @stage = :idle
+  @base_side = @tasks.target
+  @changed.clear()
+  @memory.keep_only(kept)
 }
