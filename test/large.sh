@@ -1,0 +1,5 @@
+#!/bin/sh
+# Takes a million tasks through a patch of 256 MB of code. The benchmark panics at a wrong answer.
+set -e
+stet build bench/main.stet -o tmp/bench
+tmp/bench
