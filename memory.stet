@@ -3,8 +3,6 @@
 // Only a code page that a patch has changed has a frame for each view. Every other page has a
 // single frame, so there's no second copy of any data to keep in step.
 
-import hint
-
 pub const page_size = 4096
 
 pub type View = base | patched
@@ -148,7 +146,6 @@ pub inline fn Memory.read(self, view: View, address: Int, edit into: [u8]) fails
 }
 
 fn Memory.read_pages(self, view: View, address: Int, edit into: [u8]) fails Fault {
-  hint.no_inline()
   @check_access(:reading, address, into.size)
   var done = 0
   while done < into.size {
@@ -174,7 +171,6 @@ pub inline fn Memory.write(edit self, address: Int, bytes: [u8]) fails Fault {
 }
 
 fn Memory.write_pages(edit self, address: Int, bytes: [u8]) fails Fault {
-  hint.no_inline()
   @check_access(:writing, address, bytes.size)
   var done = 0
   while done < bytes.size {
