@@ -37,9 +37,41 @@ type Page = unmapped | data(Frame) | code(Frame) | forked(Frame, Frame)  // base
 
 // `forks` has the numbers of the forked pages, so that ending an update doesn't walk the table.
 pub type Memory { pages: List<Page>, forks: List<Size> = [] }
+  claim every number in @forks { number < @pages.size and @pages[number] is :forked(_, _) }
+  claim every number, page in @pages {
+    if page is :forked(_, _) { @forks.has(number) }
+  }
+
+// What a view has at an address, or none if that isn't mapped.
+pub spec fn Memory.byte(self, view: View, address: Int) -> u8? {
+  if not 0 <= address < @pages.size * page_size { return none }
+  match @pages[address / page_size] {
+    :unmapped => none
+    :data(frame) | :code(frame) => frame.value[address % page_size]
+    :forked(base, patched) =>
+      (if view is :base { base } else { patched }).value[address % page_size]
+  }
+}
+
+pub spec fn Memory.is_data(self, address: Int) -> Bool {
+  0 <= address < @pages.size * page_size and @pages[address / page_size] is :data(_)
+}
+
+pub spec fn Memory.views_agree(self, address: Int) -> Bool {
+  @byte(:base, address) == @byte(:patched, address)
+}
+
+// Whether a view still has every byte that `before` did.
+pub spec fn Memory.keeps(self, before: Memory, view: View) -> Bool {
+  every address: Int {
+    before.byte(view, address) is none or @byte(view, address) == before.byte(view, address)
+  }
+}
 
 // Returns a memory with nothing mapped. Its size is rounded up to whole pages.
 pub fn Memory.new(size: Size) -> Memory {
+  claim not result.has_patch()
+
   Memory { pages: List.filled_by(size.ceil_div(page_size), _ => Page.unmapped) }
 }
 
@@ -47,6 +79,15 @@ pub fn Memory.size(self) -> Int { @pages.size * page_size }
 
 // Maps whole pages of zeros.
 pub fn Memory.map_data(edit self, address: Int, size: Int) fails MapError {
+  claim if fails { identical(self, old self) }
+  claim if succeeds {
+    every at in address..address + size { @is_data(at) }
+  }
+
+  claim @keeps(old self, :base) and @keeps(old self, :patched)
+  claim every at: Int { @views_agree(at) == (old self).views_agree(at) }
+  claim @has_patch() == (old self).has_patch()
+
   @check_range(address, size)
   if address % page_size != 0 or size % page_size != 0 { fail :not_aligned }
   first = address / page_size
@@ -76,6 +117,8 @@ inline fn first_piece(address: Int, size: Int) -> Piece {
 // Puts code in both views, and maps the pages that it needs. They may hold other code already.
 pub fn Memory.load_code(edit self, address: Int, code: [u8]) fails MapError {
   require not @has_patch()
+  claim not @has_patch()
+  claim if fails { identical(self, old self) }
 
   @check_range(address, code.size)
   for number in address / page_size..(address + code.size).ceil_div(page_size) {
@@ -97,6 +140,18 @@ pub fn Memory.has_patch(self) -> Bool { not @forks.is_empty() }
 // Puts code in the patched view alone, and returns whether it differs from what was there. A page
 // is only copied if one of its bytes changes. The range has to be code.
 pub fn Memory.patch_code(edit self, address: Int, code: [u8]) -> Bool {
+  claim every at: Int { @byte(:base, at) == (old self).byte(:base, at) }
+  claim every at: Int {
+    @byte(:patched, at)
+      == if address <= at < address + code.size {
+        code[at - address]
+      } else {
+        (old self).byte(:patched, at)
+      }
+  }
+
+  claim if result { @has_patch() } else { identical(self, old self) }
+
   var done = 0, differs = false
   while done < code.size {
     Piece { page, offset, size } = first_piece(address + done, code.size - done)
@@ -123,7 +178,13 @@ fn Memory.fork(edit self, number: Size) {
 
 // Makes both views show what `view` does, and returns how many pages that freed.
 pub fn Memory.keep_only(edit self, view: View) -> Size {
+  claim not @has_patch()
+  claim every either: View, at: Int { @byte(either, at) == (old self).byte(view, at) }
+
   for number in @forks {
+    invariant @pages.size == old @pages.size
+    invariant every at: Int { @byte(view, at) == (old self).byte(view, at) }
+
     :forked(base, patched) =
       replace(edit @pages[number], :unmapped) else panic("`forks` has each forked page once")
     @pages[number] = :code(if view is :base { base } else { patched })
@@ -137,6 +198,13 @@ pub fn Memory.keep_only(edit self, view: View) -> Size {
 // Fills `into` with the bytes from `address` on. After a fault, `into` is as it was.
 // It's inline so that a read of a fixed size, inside one page, becomes one load.
 pub inline fn Memory.read(self, view: View, address: Int, edit into: [u8]) fails Fault {
+  claim succeeds == every at in address..address + into.size { @byte(view, at) is not none }
+  claim if succeeds {
+    every i in 0..into.size { @byte(view, address + i) == into[i] }
+  }
+
+  claim if fails { into == old into }
+
   offset = address & (page_size - 1)
   if offset + into.size <= page_size and @frame(view, address) is some(frame) {
     into.copy_from(frame.value[offset..offset + into.size])
@@ -146,6 +214,13 @@ pub inline fn Memory.read(self, view: View, address: Int, edit into: [u8]) fails
 }
 
 fn Memory.read_pages(self, view: View, address: Int, edit into: [u8]) fails Fault {
+  claim succeeds == every at in address..address + into.size { @byte(view, at) is not none }
+  claim if succeeds {
+    every i in 0..into.size { @byte(view, address + i) == into[i] }
+  }
+
+  claim if fails { into == old into }
+
   @check_access(:reading, address, into.size)
   var done = 0
   while done < into.size {
@@ -156,9 +231,24 @@ fn Memory.read_pages(self, view: View, address: Int, edit into: [u8]) fails Faul
   }
 }
 
+// Whether both views have `bytes` at `address`, and are otherwise as they were.
+pub spec fn Memory.is_after_write(self, before: Memory, address: Int, bytes: [u8]) -> Bool {
+  @forks == before.forks and every view: View, at: Int {
+    @byte(view, at)
+      == if address <= at < address + bytes.size {
+        bytes[at - address]
+      } else {
+        before.byte(view, at)
+      }
+  }
+}
+
 // Writes all of the bytes, or after a fault none of them. It takes no view, since only data can be
 // written, and both views have the same frames for that.
 pub inline fn Memory.write(edit self, address: Int, bytes: [u8]) fails Fault {
+  claim succeeds == every at in address..address + bytes.size { (old self).is_data(at) }
+  claim if succeeds { @is_after_write(old self, address, bytes) } else { identical(self, old self) }
+
   offset = address & (page_size - 1)
   if offset + bytes.size <= page_size and 0 <= address < @size() {
     if edit @pages[address / page_size] is :data(frame) {
@@ -171,6 +261,9 @@ pub inline fn Memory.write(edit self, address: Int, bytes: [u8]) fails Fault {
 }
 
 fn Memory.write_pages(edit self, address: Int, bytes: [u8]) fails Fault {
+  claim succeeds == every at in address..address + bytes.size { (old self).is_data(at) }
+  claim if succeeds { @is_after_write(old self, address, bytes) } else { identical(self, old self) }
+
   @check_access(:writing, address, bytes.size)
   var done = 0
   while done < bytes.size {
@@ -192,7 +285,13 @@ inline fn Memory.frame(self, view: View, address: Int) -> read Frame? {
 
 type Access = reading | writing
 
+spec fn Memory.allows(self, access: Access, address: Int) -> Bool {
+  if access is :writing { @is_data(address) } else { @byte(:base, address) is not none }
+}
+
 fn Memory.check_access(self, access: Access, address: Int, size: Size) fails Fault {
+  claim succeeds == every at in address..address + size { @allows(access, at) }
+
   var done = 0
   while done < size {
     at = address + done

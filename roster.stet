@@ -40,14 +40,28 @@ pub type Roster {
   // How many tasks aren't on the target side.
   pub readonly behind: Size = 0,
 }
+  claim @size == @slots.count(slot => slot.task is not none)
+  claim @behind == @slots.count(slot => slot.task is some(task) and task.side != @target)
+  claim every index in @vacant { index < @slots.size and @slots[index].task is none }
+  claim every i in 0..@vacant.size {
+    every j in 0..i { @vacant[i] != @vacant[j] }
+  }
 
 // A task that's behind. `blocker` is none if it hasn't been held since the target last changed.
 pub data Straggler { id: TaskId, name: Str, blocker: Blocker? }
 
-pub fn Roster.new() -> Roster { Roster {} }
+pub fn Roster.new() -> Roster {
+  claim result.behind == 0 and every id: TaskId { result.side(id) is none }
+
+  Roster {}
+}
 
 // Adds a task on the target side.
 pub fn Roster.add(edit self, name: Str) -> TaskId {
+  claim (old self).side(result) is none and @side(result) == @target
+  claim every other: TaskId { other == result or @side(other) == (old self).side(other) }
+  claim @target == old @target and @behind == old @behind
+
   index = @vacant.pop() else {
     @slots.push(Slot { generation: 0, task: none })
     @slots.size - 1
@@ -59,6 +73,11 @@ pub fn Roster.add(edit self, name: Str) -> TaskId {
 }
 
 pub fn Roster.remove(edit self, id: TaskId) fails NoSuchTask {
+  claim fails == ((old self).side(id) is none) and @side(id) is none
+  claim if fails { identical(self, old self) }
+  claim every other: TaskId { other == id or @side(other) == (old self).side(other) }
+  claim @target == old @target and @behind <= old @behind
+
   side = @side(id) else fail NoSuchTask {}
   @slots[id.index] = Slot { generation: id.generation + 1, task: none }
   @vacant.push(id.index)
@@ -74,6 +93,9 @@ pub inline fn Roster.side(self, id: TaskId) -> Side? {
 
 // Makes the other side the target, so that the tasks that were behind aren't, and the rest are.
 pub fn Roster.turn_around(edit self) {
+  claim @target != old @target and @behind == @size - old @behind
+  claim every id: TaskId { @side(id) == (old self).side(id) }
+
   @target = @target.other()
   @behind = @size - @behind
   @round += 1
@@ -82,6 +104,8 @@ pub fn Roster.turn_around(edit self) {
 // Moves a task to the target side. This is the whole of a switch.
 pub fn Roster.cross(edit self, id: TaskId) {
   require @side(id) == @target.other()
+  claim @side(id) == @target and @target == old @target
+  claim every other: TaskId { other == id or @side(other) == (old self).side(other) }
 
   if edit @slots[id.index].task is some(task) { task.side = @target }
   @behind -= 1
@@ -90,13 +114,31 @@ pub fn Roster.cross(edit self, id: TaskId) {
 // Records why a task can't cross yet.
 pub fn Roster.hold(edit self, id: TaskId, blocker: Blocker) {
   require @side(id) == @target.other()
+  claim @target == old @target and @behind == old @behind
+  claim every other: TaskId { @side(other) == (old self).side(other) }
 
   if edit @slots[id.index].task is some(task) { task.hold = Hold { round: @round, blocker } }
 }
 
 pub fn Roster.stragglers(self) -> List<Straggler> {
+  claim result.size == @behind
+  claim every straggler in result { @is_behind(straggler.id) }
+  claim every id: TaskId {
+    if @is_behind(id) {
+      any straggler in result { straggler.id == id }
+    }
+  }
+
   var found = List<Straggler>()
   for index, slot in @slots {
+    invariant found.size
+      == @slots[..index].count(each => each.task is some(t) and t.side != @target)
+    invariant every id: TaskId {
+      if id.index < index and @is_behind(id) {
+        any straggler in found { straggler.id == id }
+      }
+    }
+
     if slot.task is some(task) and task.side != @target {
       blocker = if task.hold is some(hold) and hold.round == @round { hold.blocker } else { none }
       id = TaskId { index, generation: slot.generation }
@@ -105,4 +147,14 @@ pub fn Roster.stragglers(self) -> List<Straggler> {
   }
 
   found
+}
+
+pub spec fn Roster.is_behind(self, id: TaskId) -> Bool {
+  @side(id) is some(side) and side != @target
+}
+
+pub proof fn zero_means_nobody(roster: Roster) {
+  claim if roster.behind == 0 {
+    every id: TaskId { not roster.is_behind(id) }
+  }
 }
