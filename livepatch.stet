@@ -2,12 +2,12 @@
 
 pub module
 
-part update
+part update, terms
 
 import bitset { BitSet }
 import ./memory { Memory }
 import ./roster { Blocker, Roster, Side }
-import ./routines { Routines }
+import ./routines { Routine, Routines }
 
 pub const page_size = memory.page_size
 
@@ -39,6 +39,39 @@ pub type Machine {
   // The ids of the routines whose bytes differ between the views.
   changed: BitSet = BitSet.new(),
 }
+  claim (@base_side == @tasks.target) == (@stage is :idle | :rolling_back)
+  claim if @stage is :idle {
+    @tasks.behind == 0 and not @memory.has_patch() and every id: Int { not @changed.has(id) }
+  }
+
+  // The views differ only inside the routines in `changed`, and in every one of those.
+  claim every address: Int {
+    @memory.views_agree(address)
+      or any id, routine in @routines.all { routine.has(address) and @changed.has(id) }
+  }
+
+  claim every id, routine in @routines.all {
+    if @changed.has(id) { differs(@memory, routine) }
+  }
+
+  // Only `confirm` confirms a patch.
+  claim every pub method except [confirm] { old @stage is :confirmed or @stage is not :confirmed }
+
+  // Only a checkpoint moves a task. `finish` renames the task's view, and has its own claim.
+  claim every pub method except [checkpoint, finish] {
+    every task: TaskId {
+      (old self).view(task) is none or @view(task) is none or @view(task) == (old self).view(task)
+    }
+  }
+
+  // Only `finish` takes old code away. `load` fills a gap in it, when there's no update.
+  claim every pub method except [finish, load] {
+    every address: Int {
+      (old self).byte(:base, address) is none
+        or (old @memory).is_data(address)
+        or @byte(:base, address) == (old self).byte(:base, address)
+    }
+  }
 
 // Returns a machine with nothing mapped, whose addresses run from 0 up to `size`, rounded up to
 // whole pages. A page that isn't mapped only costs its entry in the page table.
@@ -49,6 +82,8 @@ pub fn Machine.new(size: Size) -> Machine {
 
 // Maps whole pages of zeros, which every task can read and write.
 pub fn Machine.map_data(edit self, address: Int, size: Int) fails MapError {
+  claim if fails { identical(self, old self) }
+
   @memory.map_data(address, size)
 }
 
@@ -56,6 +91,8 @@ pub fn Machine.map_data(edit self, address: Int, size: Int) fails MapError {
 // that it touches become code pages, which can't also hold data.
 pub fn Machine.load(edit self, name: Str, address: Int, code: [u8], spare: Size = 0)
     fails LoadError | MapError {
+  claim if fails { identical(self, old self) }
+
   if @stage is not :idle { fail LoadError.update_in_progress }
   size = code.size + spare
   @memory.check_range(address, size)
@@ -70,6 +107,10 @@ pub fn Machine.load(edit self, name: Str, address: Int, code: [u8], spare: Size 
 
 fn padded(code: [u8], size: Size) -> List<u8> {
   require code.size <= size
+  claim result.size == size
+  claim every i in 0..size {
+    result[i] == if i < code.size { code[i] } else { 0 }
+  }
 
   var bytes = copy code
   bytes.grow_to(size, 0)
@@ -83,7 +124,11 @@ pub fn Machine.pages_in_use(self) -> Int { @memory.pages_in_use() }
 // moving to. The name is only for reports, and needn't be unique.
 pub fn Machine.spawn(edit self, name: Str) -> TaskId { @tasks.add(name) }
 
-pub fn Machine.exit(edit self, task: TaskId) fails NoSuchTask { @tasks.remove(task) }
+pub fn Machine.exit(edit self, task: TaskId) fails NoSuchTask {
+  claim if fails { identical(self, old self) }
+
+  @tasks.remove(task)
+}
 
 // Returns the view that a task sees, or none if it has exited.
 pub inline fn Machine.view(self, task: TaskId) -> View? {
@@ -93,12 +138,25 @@ pub inline fn Machine.view(self, task: TaskId) -> View? {
 // Fills `into` with the code or data that a task sees from `address` on.
 pub inline fn Machine.read(self, task: TaskId, address: Int, edit into: [u8])
     fails Fault | NoSuchTask {
+  claim succeeds
+    == (@view(task) is some(view)
+      and every at in address..address + into.size { @byte(view, at) is not none })
+  claim if succeeds {
+    @view(task) is some(view) and every i in 0..into.size { @byte(view, address + i) == into[i] }
+  }
+
   @memory.read(@view(task) else fail NoSuchTask {}, address, edit into)
 }
 
 // Writes data, which every task sees at once. After a fault, nothing has been written.
 pub inline fn Machine.write(edit self, task: TaskId, address: Int, bytes: [u8])
     fails Fault | NoSuchTask {
+  claim succeeds
+    == ((old self).view(task) is not none
+      and every at in address..address + bytes.size { (old @memory).is_data(at) })
+  claim if succeeds { @memory.is_after_write(old @memory, address, bytes) }
+  claim if fails { identical(self, old self) }
+
   if @view(task) is none { fail NoSuchTask {} }
   @memory.write(address, bytes)
 }

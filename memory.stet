@@ -150,6 +150,10 @@ pub fn Memory.patch_code(edit self, address: Int, code: [u8]) -> Bool {
       }
   }
 
+  claim if result {
+    any at in address..address + code.size { @byte(:patched, at) != (old self).byte(:patched, at) }
+  }
+
   claim if result { @has_patch() } else { identical(self, old self) }
 
   var done = 0, differs = false

@@ -34,9 +34,34 @@ PatchError is Shown {
 // Prepares the patched view. No task sees it until that task reaches a safe checkpoint.
 // A routine whose bytes stay the same doesn't count as changed, so a patch may list every routine.
 pub fn Machine.begin(edit self, patch: [Change]) fails PatchError {
+  claim if succeeds {
+    @stage is :trial and every change in patch { @shows(change) }
+  }
+
+  claim every task: TaskId, address: Int { @seen(task, address) == (old self).seen(task, address) }
+  claim if fails { identical(self, old self) }
+
   if @stage is not :idle { fail :update_in_progress }
   ids = resolve(@routines, patch)
   for position, change in patch {
+    invariant every at: Int { @memory.byte(:base, at) == (old @memory).byte(:base, at) }
+    invariant every id: Int {
+      if @changed.has(id) {
+        any i in 0..position { ids[i] == id }
+      }
+    }
+
+    invariant every at: Int {
+      @memory.views_agree(at)
+        or any id, routine in @routines.all { routine.has(at) and @changed.has(id) }
+    }
+
+    invariant every id, routine in @routines.all {
+      if @changed.has(id) { differs(@memory, routine) }
+    }
+
+    invariant every i in 0..position { has_code(@memory, @routines.all[ids[i]], patch[i].code) }
+
     id = ids[position]
     routine = @routines.all[id]
     code = padded(change.code, routine.end - routine.start)
@@ -50,6 +75,21 @@ pub fn Machine.begin(edit self, patch: [Change]) fails PatchError {
 
 // Checks a whole patch before any of it is applied, and returns the id of each change's routine.
 fn resolve(table: Routines, patch: [Change]) -> List<Size> fails PatchError {
+  claim if succeeds {
+    result.size == patch.size
+      and every i, change in patch { table.named(change.routine) == result[i] }
+  }
+
+  claim if succeeds {
+    result.size == patch.size and every id in result { id < table.all.size }
+  }
+
+  claim if succeeds {
+    every i in 0..result.size {
+      every j in 0..i { result[i] != result[j] }
+    }
+  }
+
   var ids = List<Size>(), seen = Set<Size>()
   for change in patch {
     id = table.named(change.routine) else fail :no_such_routine(change.routine)
@@ -69,13 +109,39 @@ pub type Outcome =
 
 // Reports a task's call stack, and switches its view if that's due and safe.
 //
-// `pc` is the address of the task's next instruction. `returns` has the return address of each call
-// that it's inside, outermost first. A task that's asleep can't report, so do it on its behalf.
-pub fn Machine.checkpoint(edit self, task: TaskId, pc: Int, returns: [Int]) -> Outcome
+// `pc` is the address of the task's next instruction. `return_addresses` has the return address of
+// each call that it's inside, outermost first. A task that's asleep can't report, so do it on its
+// behalf.
+pub fn Machine.checkpoint(edit self, task: TaskId, pc: Int, return_addresses: [Int]) -> Outcome
     fails NoSuchTask {
+  spec was = old self
+
+  claim fails == (was.view(task) is none)
+  claim if succeeds { (result is :settled) == (not was.is_holdout(task)) }
+  claim if succeeds {
+    (result is :switched) == (was.is_holdout(task) and was.is_clear(pc, return_addresses))
+  }
+
+  claim (@view(task) != was.view(task)) == (succeeds and result is :switched)
+  claim every other: TaskId { other == task or @view(other) == was.view(other) }
+  claim identical(@memory, was.memory) and @stage == was.stage
+  claim if fails { identical(self, old self) }
+
+  // The harm that a switch could do: no routine on the stack has a byte change under the task.
+  claim every routine in was.routines.all {
+    if routine.has(pc) or any address in return_addresses { routine.has(address - 1) } {
+      every address in routine.start..routine.end {
+        @seen(task, address) == was.seen(task, address)
+      }
+    }
+  }
+
+  claim never allocates
+  claim never frees
+
   side = @tasks.side(task) else fail NoSuchTask {}
   if side == @tasks.target { return :settled }
-  if @outermost_blocker(pc, returns) is some(blocker) {
+  if @outermost_blocker(pc, return_addresses) is some(blocker) {
     @tasks.hold(task, blocker)
     return :held
   }
@@ -85,8 +151,10 @@ pub fn Machine.checkpoint(edit self, task: TaskId, pc: Int, returns: [Int]) -> O
 }
 
 // The outermost frame is the one to report, since it's the last that the task will leave.
-fn Machine.outermost_blocker(self, pc: Int, returns: [Int]) -> Blocker? {
-  for address in returns {
+fn Machine.outermost_blocker(self, pc: Int, return_addresses: [Int]) -> Blocker? {
+  claim (result is none) == @is_clear(pc, return_addresses)
+
+  for address in return_addresses {
     // A return address follows its call, so it's past the end of a routine that ends in one.
     routine = if address > 0 { @routines.at(address - 1) } else { none }
     if not @is_safe(routine) { return Blocker { address, routine } }
@@ -124,6 +192,12 @@ Holdout is Shown {
 
 // Lists the tasks that are holding up the update, and why.
 pub fn Machine.holdouts(self) -> List<Holdout> {
+  claim every task: TaskId {
+    @is_holdout(task) == any holdout in result { holdout.task == task }
+  }
+
+  claim result.size == @holdout_count()
+
   @tasks.stragglers().map(straggler => Holdout {
     task: straggler.id,
     name: straggler.name,
@@ -158,6 +232,9 @@ UpdateError is Shown {
 
 // Accepts the patch, whether or not every task has switched yet. Repeating it does nothing.
 pub fn Machine.confirm(edit self) fails UpdateError {
+  claim succeeds == (old @stage is :trial | :confirmed)
+  claim if succeeds { @stage is :confirmed } else { identical(self, old self) }
+
   match @stage {
     :idle => fail :no_update
     :trial | :confirmed => @stage = :confirmed
@@ -168,6 +245,9 @@ pub fn Machine.confirm(edit self) fails UpdateError {
 // Rejects the patch. The tasks that have switched go back, each at its next safe checkpoint.
 // Repeating it does nothing.
 pub fn Machine.roll_back(edit self) fails UpdateError {
+  claim succeeds == (old @stage is :trial | :rolling_back)
+  claim if succeeds { @stage is :rolling_back } else { identical(self, old self) }
+
   match @stage {
     :idle => fail :no_update
     :trial => {
@@ -185,6 +265,22 @@ pub fn Machine.roll_back(edit self) fails UpdateError {
 // The last task's checkpoint doesn't do this, since that task's switch would then take longer for a
 // larger patch.
 pub fn Machine.finish(edit self) -> Size fails UpdateError {
+  spec was = old self
+
+  claim succeeds == (was.stage is :confirmed | :rolling_back and was.holdout_count() == 0)
+  claim if succeeds {
+    @stage is :idle and every task: TaskId { not was.is_holdout(task) }
+  }
+
+  claim if fails { identical(self, old self) }
+
+  // The harm that freeing could do: no task loses a byte that it could see.
+  claim every task: TaskId, address: Int { @seen(task, address) == was.seen(task, address) }
+
+  // Old code is lost only to a confirmed patch.
+  claim was.stage is :confirmed
+    or every address: Int { @byte(:base, address) == was.byte(:base, address) }
+
   kept: View = match @stage {
     :idle => fail :no_update
     :trial => fail :undecided

@@ -1,0 +1,46 @@
+// The terms that the machine's claims are written in. They're defined by the bytes that tasks see,
+// and not by the machine's own record of what changed.
+
+part of livepatch
+
+// What a view has at an address, or none if that isn't mapped.
+pub spec fn Machine.byte(self, view: View, address: Int) -> u8? { @memory.byte(view, address) }
+
+// The same, for the view that a task is in.
+pub spec fn Machine.seen(self, task: TaskId, address: Int) -> u8? {
+  if @view(task) is some(view) { @byte(view, address) } else { none }
+}
+
+spec fn differs(pages: Memory, routine: Routine) -> Bool {
+  any address in routine.start..routine.end { not pages.views_agree(address) }
+}
+
+spec fn Machine.is_in_unchanged_routine(self, address: Int) -> Bool {
+  any routine in @routines.all { routine.has(address) and not differs(@memory, routine) }
+}
+
+// Whether every frame of a stack is in a routine that's the same in both views.
+pub spec fn Machine.is_clear(self, pc: Int, return_addresses: [Int]) -> Bool {
+  @is_in_unchanged_routine(pc)
+    and every address in return_addresses { @is_in_unchanged_routine(address - 1) }
+}
+
+// Whether a task is in the view that the update is leaving.
+pub spec fn Machine.is_holdout(self, task: TaskId) -> Bool {
+  match @stage {
+    :idle => false
+    :trial | :confirmed => @view(task) == :base
+    :rolling_back => @view(task) == :patched
+  }
+}
+
+// Whether the patched view has a change's code, and then zeros, where its routine is.
+pub spec fn Machine.shows(self, change: Change) -> Bool {
+  @routines.named(change.routine) is some(id) and has_code(@memory, @routines.all[id], change.code)
+}
+
+spec fn has_code(pages: Memory, routine: Routine, code: [u8]) -> Bool {
+  every address in routine.start..routine.end {
+    pages.byte(:patched, address) == (code.get(address - routine.start) else 0)
+  }
+}
