@@ -44,3 +44,10 @@ spec fn has_code(pages: Memory, routine: Routine, code: [u8]) -> Bool {
     pages.byte(:patched, address) == (code.get(address - routine.start) else 0)
   }
 }
+
+// Whether an address is in one of the routines that a patch names.
+pub spec fn Machine.is_listed(self, patch: [Change], address: Int) -> Bool {
+  any change in patch {
+    @routines.named(change.routine) is some(id) and @routines.all[id].has(address)
+  }
+}

@@ -35,6 +35,10 @@ PatchError is Shown {
 // A routine whose bytes stay the same doesn't count as changed, so a patch may list every routine.
 pub fn Machine.begin(edit self, patch: [Change]) fails PatchError {
   claim if succeeds {
+    every address: Int { @memory.views_agree(address) or @is_listed(patch, address) }
+  }
+
+  claim if succeeds {
     @stage is :trial and every change in patch { @shows(change) }
   }
 
@@ -136,6 +140,7 @@ pub fn Machine.checkpoint(edit self, task: TaskId, pc: Int, return_addresses: [I
     }
   }
 
+  claim never panics
   claim never allocates
   claim never frees
 
