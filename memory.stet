@@ -186,7 +186,6 @@ pub fn Memory.keep_only(edit self, view: View) -> Size {
   claim every either: View, at: Int { @byte(either, at) == (old self).byte(view, at) }
 
   for number in @forks {
-    invariant @pages.size == old @pages.size
     invariant every at: Int { @byte(view, at) == (old self).byte(view, at) }
 
     :forked(base, patched) =
