@@ -138,8 +138,9 @@ pub fn Memory.load_code(edit self, address: Int, code: [u8]) fails MapError {
 pub fn Memory.has_patch(self) -> Bool { not @forks.is_empty() }
 
 // Puts code in the patched view alone, and returns whether it differs from what was there. A page
-// is only copied if one of its bytes changes. The range has to be code.
+// is only copied if one of its bytes changes.
 pub fn Memory.patch_code(edit self, address: Int, code: [u8]) -> Bool {
+  require @is_code(address, code.size)
   claim every at: Int { @byte(:base, at) == (old self).byte(:base, at) }
   claim every at: Int {
     @byte(:patched, at)
@@ -171,6 +172,12 @@ pub fn Memory.patch_code(edit self, address: Int, code: [u8]) -> Bool {
   }
 
   differs
+}
+
+pub fn Memory.is_code(self, address: Int, size: Size) -> Bool {
+  if address < 0 or address > @size() - size { return false }
+  pages = @pages[address / page_size..(address + size).ceil_div(page_size)]
+  pages.all(page => page is :code(_) | :forked(_, _))
 }
 
 fn Memory.fork(edit self, number: Size) {
