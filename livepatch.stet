@@ -54,6 +54,11 @@ pub type Machine {
     if @changed.has(id) { differs(@memory, routine) }
   }
 
+  // A call that's refused changes nothing.
+  claim every pub method {
+    if fails { identical(self, old self) }
+  }
+
   // Only `confirm` confirms a patch.
   claim every pub method except [confirm] { old @stage is :confirmed or @stage is not :confirmed }
 
@@ -91,6 +96,7 @@ pub fn Machine.map_data(edit self, address: Int, size: Int) fails MapError {
 // that it touches become code pages, which can't also hold data.
 pub fn Machine.load(edit self, name: Str, address: Int, code: [u8], spare: Size = 0)
     fails LoadError | MapError {
+  claim if old @stage is not :idle { fails }
   claim if fails { identical(self, old self) }
 
   if @stage is not :idle { fail LoadError.update_in_progress }
