@@ -13,3 +13,15 @@
 5. Switching takes constant time, however many tasks, pages and routines there are.
 6. The supervisor's list has exactly the tasks that are holding up the update, each with its reason.
 7. A call that's refused changes nothing.
+
+## Other rules
+- A routine counts as changed only if its bytes differ. A patch that changes no byte is refused.
+- A routine keeps its address and its room. New code that's shorter is followed by zeros, and code that's longer than the room is refused. To add a routine, `load` it before the update that calls it.
+- A return address belongs to the routine that has the byte before it, since that's where the call was.
+- A task's reason is the outermost frame that held it at its latest checkpoint. Reports from before `begin` or `roll_back` don't count.
+- A task that's spawned during an update starts in the view that the others are moving to. A task that exits counts as having left.
+- Pages are freed by `finish`, and never by a checkpoint, so the last switch is as quick as the first.
+- After `finish`, the view that the tasks are in is called the base.
+- A page holds code or data, and never both.
+- An access of no bytes never faults. Any other fault names the first address that couldn't be reached.
+- A task's id only means something to the machine that made it, and to copies of that machine.
