@@ -62,6 +62,18 @@ pub type Machine {
   // Only `confirm` confirms a patch.
   claim every pub method except [confirm] { old @stage is :confirmed or @stage is not :confirmed }
 
+  // Only `spawn` starts a task, and only `exit` ends one.
+  claim every pub method except [spawn, exit] {
+    every task: TaskId { @is_alive(task) == (old self).is_alive(task) }
+  }
+
+  // The id of a task that has exited never comes back to life.
+  claim every pub method {
+    every task: TaskId {
+      if (old self).has_exited(task) { @has_exited(task) and not @is_alive(task) }
+    }
+  }
+
   // Only a checkpoint moves a task. `finish` renames the task's view, and has its own claim.
   claim every pub method except [checkpoint, finish] {
     every task: TaskId {
@@ -81,6 +93,8 @@ pub type Machine {
 // Returns a machine with nothing mapped, whose addresses run from 0 up to `size`, rounded up to
 // whole pages. A page that isn't mapped only costs its entry in the page table.
 pub fn Machine.new(size: Size) -> Machine {
+  claim result.stage is :idle and every task: TaskId { not result.is_alive(task) }
+
   tasks = Roster.new()
   Machine { memory: Memory.new(size), routines: Routines.new(), base_side: tasks.target, tasks }
 }
@@ -128,9 +142,19 @@ pub fn Machine.pages_in_use(self) -> Int { @memory.pages_in_use() }
 
 // Adds a task whose stack is empty, so during an update it starts in the view that the others are
 // moving to. The name is only for reports, and needn't be unique.
-pub fn Machine.spawn(edit self, name: Str) -> TaskId { @tasks.add(name) }
+pub fn Machine.spawn(edit self, name: Str) -> TaskId {
+  claim not (old self).is_alive(result)
+  claim @view(result) == if @stage is :trial | :confirmed { View.patched } else { View.base }
+  claim every other: TaskId { other == result or @view(other) == (old self).view(other) }
+  claim @holdout_count() == (old self).holdout_count()
+
+  @tasks.add(name)
+}
 
 pub fn Machine.exit(edit self, task: TaskId) fails NoSuchTask {
+  claim succeeds == (old self).is_alive(task)
+  claim if succeeds { @has_exited(task) and not @is_alive(task) }
+  claim every other: TaskId { other == task or @view(other) == (old self).view(other) }
   claim if fails { identical(self, old self) }
 
   @tasks.remove(task)

@@ -91,6 +91,10 @@ pub inline fn Roster.side(self, id: TaskId) -> Side? {
   if slot.generation == id.generation { slot.task?.side } else { none }
 }
 
+pub spec fn Roster.has_exited(self, id: TaskId) -> Bool {
+  @slots.get(id.index) is some(slot) and id.generation < slot.generation
+}
+
 // Makes the other side the target, so that the tasks that were behind aren't, and the rest are.
 pub fn Roster.turn_around(edit self) {
   claim @target != old @target and @behind == @size - old @behind

@@ -11,6 +11,11 @@ pub spec fn Machine.seen(self, task: TaskId, address: Int) -> u8? {
   if @view(task) is some(view) { @byte(view, address) } else { none }
 }
 
+pub spec fn Machine.is_alive(self, task: TaskId) -> Bool { @view(task) is not none }
+
+// Unlike `not is_alive`, it's false for an id that `spawn` has yet to return.
+pub spec fn Machine.has_exited(self, task: TaskId) -> Bool { @tasks.has_exited(task) }
+
 spec fn differs(pages: Memory, routine: Routine) -> Bool {
   any address in routine.start..routine.end { not pages.views_agree(address) }
 }

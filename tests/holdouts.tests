@@ -1,4 +1,4 @@
-import livepatch { Change, Holdout }
+import livepatch { Change, Holdout, UpdateError }
 import ./plant { main_loop, new_weld, paint, plant, weld }
 
 test "the supervisor sees who is holding up the update, and why" {
@@ -37,4 +37,18 @@ test "the reason is the outermost changed routine at the latest checkpoint" {
   expect machine.holdouts()[0].reason == :inside("paint", paint + 2)
   _ = machine.checkpoint(task, weld, [main_loop + 4])
   expect machine.holdouts()[0].reason == :inside("weld", weld)
+}
+
+test "a crowd of holdouts stays on the list until each one leaves" {
+  var machine = plant()
+  crowd = List.filled_by(300, n => machine.spawn("arm {n}"))
+  machine.begin(new_weld())
+  machine.confirm()
+  for left, task in crowd {
+    expect machine.holdouts().map(holdout => holdout.task) == crowd[left..]
+    expect machine.finish() fails UpdateError.tasks_remain(count) and count == crowd.size - left
+    if left % 2 == 0 { machine.exit(task) } else { _ = machine.checkpoint(task, main_loop, []) }
+  }
+
+  expect machine.finish() == 1
 }
