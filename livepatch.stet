@@ -81,11 +81,23 @@ pub type Machine {
     }
   }
 
+  // Only a write changes data, and nothing unmaps it.
+  claim every pub method except [write, write_u8, write_u32, write_u64] {
+    every view: View, address: Int {
+      if (old self).is_data(address) { @byte(view, address) == (old self).byte(view, address) }
+    }
+  }
+
+  // Only `map_data` changes which addresses can be written.
+  claim every pub method except [map_data] {
+    every address: Int { @is_data(address) == (old self).is_data(address) }
+  }
+
   // Only `finish` takes old code away. `load` fills a gap in it, when there's no update.
   claim every pub method except [finish, load] {
     every address: Int {
       (old self).byte(:base, address) is none
-        or (old @memory).is_data(address)
+        or (old self).is_data(address)
         or @byte(:base, address) == (old self).byte(:base, address)
     }
   }
@@ -101,6 +113,23 @@ pub fn Machine.new(size: Size) -> Machine {
 
 // Maps whole pages of zeros, which every task can read and write.
 pub fn Machine.map_data(edit self, address: Int, size: Int) fails MapError {
+  spec was = old self
+
+  claim succeeds
+    == (@memory.has_room(address, size)
+      and address % page_size == 0
+      and size % page_size == 0
+      and every at in address..address + size { was.byte(:base, at) is none })
+  claim if succeeds {
+    every view: View, at: Int {
+      if address <= at < address + size {
+        @is_data(at) and @byte(view, at) == 0
+      } else {
+        @is_data(at) == was.is_data(at) and @byte(view, at) == was.byte(view, at)
+      }
+    }
+  }
+
   claim if fails { identical(self, old self) }
 
   @memory.map_data(address, size)
@@ -168,12 +197,8 @@ pub inline fn Machine.view(self, task: TaskId) -> View? {
 // Fills `into` with the code or data that a task sees from `address` on.
 pub inline fn Machine.read(self, task: TaskId, address: Int, edit into: [u8])
     fails Fault | NoSuchTask {
-  claim succeeds
-    == (@view(task) is some(view)
-      and every at in address..address + into.size { @byte(view, at) is not none })
-  claim if succeeds {
-    @view(task) is some(view) and every i in 0..into.size { @byte(view, address + i) == into[i] }
-  }
+  claim succeeds == @can_read(task, address, into.size)
+  claim if succeeds { @sees(task, address, into) } else { into == old into }
 
   @memory.read(@view(task) else fail NoSuchTask {}, address, edit into)
 }
@@ -181,9 +206,7 @@ pub inline fn Machine.read(self, task: TaskId, address: Int, edit into: [u8])
 // Writes data, which every task sees at once. After a fault, nothing has been written.
 pub inline fn Machine.write(edit self, task: TaskId, address: Int, bytes: [u8])
     fails Fault | NoSuchTask {
-  claim succeeds
-    == ((old self).view(task) is not none
-      and every at in address..address + bytes.size { (old @memory).is_data(at) })
+  claim succeeds == (old self).can_write(task, address, bytes.size)
   claim if succeeds { @memory.is_after_write(old @memory, address, bytes) }
   claim if fails { identical(self, old self) }
 
@@ -193,39 +216,66 @@ pub inline fn Machine.write(edit self, task: TaskId, address: Int, bytes: [u8])
 
 // Reads through a view without being a task, as a supervisor or a debugger does.
 pub fn Machine.inspect(self, view: View, address: Int, edit into: [u8]) fails Fault {
+  claim succeeds == every at in address..address + into.size { @byte(view, at) is not none }
+  claim if succeeds {
+    every i in 0..into.size { @byte(view, address + i) == into[i] }
+  }
+
   @memory.read(view, address, edit into)
 }
 
 // These read and write one number. It's little-endian, and needn't be aligned.
 
 pub fn Machine.read_u8(self, task: TaskId, address: Int) -> u8 fails Fault | NoSuchTask {
+  claim succeeds == @can_read(task, address, 1)
+  claim if succeeds { @sees(task, address, [result]) }
+
   var bytes = [u8(0); 1]
   @read(task, address, edit bytes)
   bytes[0]
 }
 
 pub fn Machine.read_u32(self, task: TaskId, address: Int) -> u32 fails Fault | NoSuchTask {
+  claim succeeds == @can_read(task, address, 4)
+  claim if succeeds { @sees(task, address, result.le_bytes()) }
+
   var bytes = [u8(0); 4]
   @read(task, address, edit bytes)
   bytes.load_le32(0)
 }
 
 pub fn Machine.read_u64(self, task: TaskId, address: Int) -> u64 fails Fault | NoSuchTask {
+  claim succeeds == @can_read(task, address, 8)
+  claim if succeeds { @sees(task, address, result.le_bytes()) }
+
   var bytes = [u8(0); 8]
   @read(task, address, edit bytes)
   bytes.load_le64(0)
 }
 
 pub fn Machine.write_u8(edit self, task: TaskId, address: Int, value: u8) fails Fault | NoSuchTask {
+  claim succeeds == (old self).can_write(task, address, 1)
+  claim if succeeds { @memory.is_after_write(old @memory, address, [value]) }
+
   @write(task, address, [value])
 }
 
 pub fn Machine.write_u32(edit self, task: TaskId, address: Int, value: u32)
     fails Fault | NoSuchTask {
+  claim succeeds == (old self).can_write(task, address, 4)
+  claim if succeeds {
+    @memory.is_after_write(old @memory, address, value.le_bytes())
+  }
+
   @write(task, address, value.le_bytes())
 }
 
 pub fn Machine.write_u64(edit self, task: TaskId, address: Int, value: u64)
     fails Fault | NoSuchTask {
+  claim succeeds == (old self).can_write(task, address, 8)
+  claim if succeeds {
+    @memory.is_after_write(old @memory, address, value.le_bytes())
+  }
+
   @write(task, address, value.le_bytes())
 }

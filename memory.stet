@@ -42,6 +42,11 @@ pub type Memory { pages: List<Page>, forks: List<Size> = [] }
     if page is :forked(_, _) { @forks.has(number) }
   }
 
+  // Only `map_data` changes which addresses are data.
+  claim every pub method except [map_data] {
+    every address: Int { @is_data(address) == (old self).is_data(address) }
+  }
+
 // What a view has at an address, or none if that isn't mapped.
 pub spec fn Memory.byte(self, view: View, address: Int) -> u8? {
   if not 0 <= address < @pages.size * page_size { return none }
@@ -55,6 +60,11 @@ pub spec fn Memory.byte(self, view: View, address: Int) -> u8? {
 
 pub spec fn Memory.is_data(self, address: Int) -> Bool {
   0 <= address < @pages.size * page_size and @pages[address / page_size] is :data(_)
+}
+
+// Whether a range has at least one address, and is all inside the memory.
+pub spec fn Memory.has_room(self, address: Int, size: Int) -> Bool {
+  0 <= address < address + size <= @pages.size * page_size
 }
 
 pub spec fn Memory.views_agree(self, address: Int) -> Bool {
@@ -80,8 +90,19 @@ pub fn Memory.size(self) -> Int { @pages.size * page_size }
 // Maps whole pages of zeros.
 pub fn Memory.map_data(edit self, address: Int, size: Int) fails MapError {
   claim if fails { identical(self, old self) }
+  claim succeeds
+    == ((old self).has_room(address, size)
+      and address % page_size == 0
+      and size % page_size == 0
+      and every at in address..address + size { (old self).byte(:base, at) is none })
   claim if succeeds {
-    every at in address..address + size { @is_data(at) }
+    every view: View, at: Int {
+      if address <= at < address + size {
+        @is_data(at) and @byte(view, at) == 0
+      } else {
+        @is_data(at) == (old self).is_data(at) and @byte(view, at) == (old self).byte(view, at)
+      }
+    }
   }
 
   claim @keeps(old self, :base) and @keeps(old self, :patched)
@@ -93,6 +114,7 @@ pub fn Memory.map_data(edit self, address: Int, size: Int) fails MapError {
   first = address / page_size
   end = first + size / page_size
   for number in first..end {
+    prove (@pages[number] is :unmapped) == (@byte(:base, number * page_size) is none)
     if @pages[number] is not :unmapped { fail :already_mapped(number * page_size) }
   }
 
@@ -104,7 +126,11 @@ pub fn Memory.check_range(self, address: Int, size: Int) fails MapError {
   if address < 0 or address > @size() - size { fail :out_of_range }
 }
 
-fn zeroed_frame() -> Frame { Box.of([0; page_size]) }
+fn zeroed_frame() -> Frame {
+  claim every byte in result.value { byte == 0 }
+
+  Box.of([0; page_size])
+}
 
 // The part of an access that's inside one page.
 data Piece { page: Size, offset: Size, size: Size }
@@ -119,6 +145,16 @@ pub fn Memory.load_code(edit self, address: Int, code: [u8]) fails MapError {
   require not @has_patch()
   claim not @has_patch()
   claim if fails { identical(self, old self) }
+
+  claim if succeeds {
+    every view: View, at: Int {
+      if address <= at < address + code.size {
+        @byte(view, at) == code[at - address] and not (old self).is_data(at)
+      } else {
+        (old self).byte(view, at) is none or @byte(view, at) == (old self).byte(view, at)
+      }
+    }
+  }
 
   @check_range(address, code.size)
   for number in address / page_size..(address + code.size).ceil_div(page_size) {

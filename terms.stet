@@ -11,6 +11,21 @@ pub spec fn Machine.seen(self, task: TaskId, address: Int) -> u8? {
   if @view(task) is some(view) { @byte(view, address) } else { none }
 }
 
+// Whether a task sees `bytes` from `address` on.
+pub spec fn Machine.sees(self, task: TaskId, address: Int, bytes: [u8]) -> Bool {
+  every i in 0..bytes.size { @seen(task, address + i) == bytes[i] }
+}
+
+pub spec fn Machine.is_data(self, address: Int) -> Bool { @memory.is_data(address) }
+
+pub spec fn Machine.can_read(self, task: TaskId, address: Int, size: Int) -> Bool {
+  @is_alive(task) and every at in address..address + size { @seen(task, at) is not none }
+}
+
+pub spec fn Machine.can_write(self, task: TaskId, address: Int, size: Int) -> Bool {
+  @is_alive(task) and every at in address..address + size { @is_data(at) }
+}
+
 pub spec fn Machine.is_alive(self, task: TaskId) -> Bool { @view(task) is not none }
 
 // Unlike `not is_alive`, it's false for an id that `spawn` has yet to return.
