@@ -44,6 +44,13 @@ pub type Machine {
     @tasks.behind == 0 and not @memory.has_patch() and every id: Int { not @changed.has(id) }
   }
 
+  // Every routine is in code pages, so no task can write to it.
+  claim every routine in @routines.all {
+    every address in routine.start..routine.end {
+      @memory.byte(:base, address) is not none and not @memory.is_data(address)
+    }
+  }
+
   // The views differ only inside the routines in `changed`, and in every one of those.
   claim every address: Int {
     @memory.views_agree(address)
@@ -93,6 +100,9 @@ pub type Machine {
     every address: Int { @is_data(address) == (old self).is_data(address) }
   }
 
+  // Only `load` changes which routines there are, or where.
+  claim every pub method except [load] { @routines.all == old @routines.all }
+
   // Only `finish` takes old code away. `load` fills a gap in it, when there's no update.
   claim every pub method except [finish, load] {
     every address: Int {
@@ -139,7 +149,42 @@ pub fn Machine.map_data(edit self, address: Int, size: Int) fails MapError {
 // that it touches become code pages, which can't also hold data.
 pub fn Machine.load(edit self, name: Str, address: Int, code: [u8], spare: Size = 0)
     fails LoadError | MapError {
-  claim if old @stage is not :idle { fails }
+  spec was = old self
+  spec end = address + code.size + spare
+
+  claim succeeds
+    == (was.stage is :idle
+      and was.memory.has_room(address, code.size + spare)
+      and (every at in address..end { not was.is_data(at) })
+      and every other in was.routines.all {
+        other.name != name and (other.end <= address or end <= other.start)
+      })
+
+  claim if succeeds {
+    @routines.all.last() is some(added)
+      and @routines.all == was.routines.all + [added]
+      and added.name == name
+      and added.start == address
+      and added.end == end
+  }
+
+  claim if succeeds {
+    every view: View, at: Int {
+      if address <= at < end {
+        @byte(view, at) == (code.get(at - address) else 0)
+      } else {
+        was.byte(view, at) is none or @byte(view, at) == was.byte(view, at)
+      }
+    }
+  }
+
+  // The harm that loading could do: no routine that's already there has a byte change.
+  claim every routine in was.routines.all {
+    every view: View, at: Int {
+      if routine.has(at) { @byte(view, at) == was.byte(view, at) }
+    }
+  }
+
   claim if fails { identical(self, old self) }
 
   if @stage is not :idle { fail LoadError.update_in_progress }

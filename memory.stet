@@ -144,12 +144,15 @@ inline fn first_piece(address: Int, size: Int) -> Piece {
 pub fn Memory.load_code(edit self, address: Int, code: [u8]) fails MapError {
   require not @has_patch()
   claim not @has_patch()
+  claim succeeds
+    == ((old self).has_room(address, code.size)
+      and every at in address..address + code.size { not (old self).is_data(at) })
   claim if fails { identical(self, old self) }
 
   claim if succeeds {
     every view: View, at: Int {
       if address <= at < address + code.size {
-        @byte(view, at) == code[at - address] and not (old self).is_data(at)
+        @byte(view, at) == code[at - address]
       } else {
         (old self).byte(view, at) is none or @byte(view, at) == (old self).byte(view, at)
       }
@@ -158,6 +161,7 @@ pub fn Memory.load_code(edit self, address: Int, code: [u8]) fails MapError {
 
   @check_range(address, code.size)
   for number in address / page_size..(address + code.size).ceil_div(page_size) {
+    prove (@pages[number] is :data(_)) == @is_data(max(address, number * page_size))
     if @pages[number] is :data(_) { fail :already_mapped(number * page_size) }
   }
 

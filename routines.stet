@@ -17,7 +17,8 @@ pub type Routines {
   by_page: List<List<Span>> = [],
 }
   claim every routine in @all { routine.start < routine.end <= @by_page.size * page_size }
-  claim every _, id in @by_name { id < @all.size }
+  claim every name, id in @by_name { id < @all.size and @all[id].name == name }
+  claim every id, routine in @all { @by_name.get(routine.name) == id }
   claim every page, spans in @by_page { is_index_of(spans, page, @all) }
   // No two routines share an address.
   claim every i, a in @all {
@@ -48,7 +49,10 @@ pub fn Routines.new() -> Routines {
 }
 
 pub fn Routines.named(self, name: Str) -> Size? {
-  claim if result is some(id) { id < @all.size }
+  claim if result is some(id) { id < @all.size and @all[id].name == name }
+  claim every id, routine in @all {
+    if routine.name == name { result == id }
+  }
 
   @by_name.get(name)
 }
@@ -94,6 +98,7 @@ pub fn Routines.overlapping(self, start: Size, end: Size) -> Size? {
 // The routine's name and addresses have to be free.
 pub fn Routines.add(edit self, name: Str, start: Size, end: Size) {
   require start < end
+  proved require @named(name) is none
   proved require every routine in @all { routine.end <= start or end <= routine.start }
   claim @all == old @all + [Routine { name, start, end }]
 
