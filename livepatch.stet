@@ -69,6 +69,9 @@ pub type Machine {
   // Only `confirm` confirms a patch.
   claim every pub method except [confirm] { old @stage is :confirmed or @stage is not :confirmed }
 
+  // Only the supervisor's calls move an update along.
+  claim every pub method except [begin, confirm, roll_back, finish] { @stage == old @stage }
+
   // Only `spawn` starts a task, and only `exit` ends one.
   claim every pub method except [spawn, exit] {
     every task: TaskId { @is_alive(task) == (old self).is_alive(task) }
@@ -109,6 +112,16 @@ pub type Machine {
       (old self).byte(:base, address) is none
         or (old self).is_data(address)
         or @byte(:base, address) == (old self).byte(:base, address)
+    }
+  }
+
+  // From `begin` until `finish`, the patched view keeps its code too.
+  claim every pub method except [finish] {
+    every address: Int {
+      old @stage is :idle
+        or (old self).byte(:patched, address) is none
+        or (old self).is_data(address)
+        or @byte(:patched, address) == (old self).byte(:patched, address)
     }
   }
 

@@ -279,6 +279,14 @@ pub fn Machine.finish(edit self) -> Size fails UpdateError {
 
   claim if fails { identical(self, old self) }
 
+  // Both views end up as the one that was decided on, even if there's no task to see it.
+  claim if succeeds {
+    every view: View, address: Int {
+      @byte(view, address)
+        == was.byte(if was.stage is :confirmed { :patched } else { :base }, address)
+    }
+  }
+
   // The harm that freeing could do: no task loses a byte that it could see.
   claim every task: TaskId, address: Int { @seen(task, address) == was.seen(task, address) }
 

@@ -1,4 +1,4 @@
-import livepatch { Change, Holdout, UpdateError }
+import livepatch { Change, Holdout, UpdateError, View }
 import ./plant { bytes_in, main_loop, new_weld, paint, plant, weld }
 
 test "old pages outlast the last task until the patch is confirmed" {
@@ -45,6 +45,17 @@ test "a rollback waits for the tasks that are in the new code" {
   expect machine.read_u8(moved, weld) == 9
   expect machine.checkpoint(moved, main_loop, []) == :switched
   expect machine.finish() == 1 and machine.read_u8(moved, weld) == 2
+}
+
+test "a machine with no tasks keeps the code that was decided on" {
+  var machine = plant()
+  for n in 0..each(0, 100) { machine.load("extra {n}", 0x2000 + n, [4]) }
+  machine.begin(new_weld())
+  keeps_patch = each(false, true)
+  if keeps_patch { machine.confirm() } else { machine.roll_back() }
+  expect machine.finish() == 1
+  expected: List<u8> = if keeps_patch { [9, 9, 0, 0] } else { [2, 2, 2, 2] }
+  expect View.all.all(view => bytes_in(machine, view, weld, 4) == expected)
 }
 
 test "a decision can't be reversed, or made without an update" {
