@@ -54,6 +54,15 @@ pub spec fn Machine.is_holdout(self, task: TaskId) -> Bool {
   }
 }
 
+// Whether each change names a different routine, and has no more code than that has room for.
+spec fn fits(table: Routines, patch: [Change]) -> Bool {
+  every i, change in patch {
+    table.named(change.routine) is some(id)
+      and change.code.size <= table.all[id].end - table.all[id].start
+      and every j in 0..i { patch[j].routine != change.routine }
+  }
+}
+
 // Whether the patched view has a change's code, and then zeros, where its routine is.
 pub spec fn Machine.shows(self, change: Change) -> Bool {
   @routines.named(change.routine) is some(id) and has_code(@memory, @routines.all[id], change.code)

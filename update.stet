@@ -34,6 +34,11 @@ PatchError is Shown {
 // Prepares the patched view. No task sees it until that task reaches a safe checkpoint.
 // A routine whose bytes stay the same doesn't count as changed, so a patch may list every routine.
 pub fn Machine.begin(edit self, patch: [Change]) fails PatchError {
+  claim succeeds
+    == (old @stage is :idle
+      and fits(old @routines, patch)
+      and any change in patch { not (old self).shows(change) })
+
   claim if succeeds {
     every address: Int { @memory.views_agree(address) or @is_listed(patch, address) }
   }
@@ -64,6 +69,10 @@ pub fn Machine.begin(edit self, patch: [Change]) fails PatchError {
       if @changed.has(id) { differs(@memory, routine) }
     }
 
+    invariant @memory.has_patch() == any i in 0..position {
+      not has_code(old @memory, @routines.all[ids[i]], patch[i].code)
+    }
+
     invariant every i in 0..position { has_code(@memory, @routines.all[ids[i]], patch[i].code) }
 
     id = ids[position]
@@ -79,6 +88,7 @@ pub fn Machine.begin(edit self, patch: [Change]) fails PatchError {
 
 // Checks a whole patch before any of it is applied, and returns the id of each change's routine.
 fn resolve(table: Routines, patch: [Change]) -> List<Size> fails PatchError {
+  claim succeeds == fits(table, patch)
   claim if succeeds {
     result.size == patch.size
       and every i, change in patch { table.named(change.routine) == result[i] }
