@@ -91,6 +91,22 @@ pub type Machine {
     }
   }
 
+  // A task keeps its name.
+  claim every pub method {
+    every task: TaskId {
+      if (old self).is_alive(task) and @is_alive(task) {
+        @name_of(task) == (old self).name_of(task)
+      }
+    }
+  }
+
+  // A holdout keeps its reason until it reports again, or the update changes direction.
+  claim every pub method except [begin, checkpoint, roll_back] {
+    every task: TaskId {
+      if @is_holdout(task) { @reason_for(task) == (old self).reason_for(task) }
+    }
+  }
+
   // Only a write changes data, and nothing unmaps it.
   claim every pub method except [write, write_u8, write_u32, write_u64] {
     every view: View, address: Int {
@@ -230,7 +246,7 @@ pub fn Machine.pages_in_use(self) -> Int { @memory.pages_in_use() }
 // Adds a task whose stack is empty, so during an update it starts in the view that the others are
 // moving to. The name is only for reports, and needn't be unique.
 pub fn Machine.spawn(edit self, name: Str) -> TaskId {
-  claim not (old self).is_alive(result)
+  claim not (old self).is_alive(result) and @name_of(result) == name
   claim @view(result) == if @stage is :trial | :confirmed { View.patched } else { View.base }
   claim every other: TaskId { other == result or @view(other) == (old self).view(other) }
   claim @holdout_count() == (old self).holdout_count()

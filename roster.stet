@@ -42,6 +42,10 @@ pub type Roster {
 }
   claim @size == @slots.count(slot => slot.task is not none)
   claim @behind == @slots.count(slot => slot.task is some(task) and task.side != @target)
+  claim every slot in @slots {
+    if slot.task is some(task) and task.hold is some(hold) { hold.round <= @round }
+  }
+
   claim every index in @vacant { index < @slots.size and @slots[index].task is none }
   claim every i in 0..@vacant.size {
     every j in 0..i { @vacant[i] != @vacant[j] }
@@ -91,6 +95,19 @@ pub inline fn Roster.side(self, id: TaskId) -> Side? {
   if slot.generation == id.generation { slot.task?.side } else { none }
 }
 
+spec fn Roster.task(self, id: TaskId) -> Task? {
+  slot = try @slots.get(id.index)
+  if slot.generation == id.generation { slot.task } else { none }
+}
+
+pub spec fn Roster.name(self, id: TaskId) -> Text? { @task(id)?.name }
+
+// What last held a task, unless the target has changed since.
+pub spec fn Roster.blocker(self, id: TaskId) -> Blocker? {
+  task = try @task(id)
+  if task.hold is some(hold) and hold.round == @round { hold.blocker } else { none }
+}
+
 pub spec fn Roster.has_exited(self, id: TaskId) -> Bool {
   @slots.get(id.index) is some(slot) and id.generation < slot.generation
 }
@@ -98,7 +115,7 @@ pub spec fn Roster.has_exited(self, id: TaskId) -> Bool {
 // Makes the other side the target, so that the tasks that were behind aren't, and the rest are.
 pub fn Roster.turn_around(edit self) {
   claim @target != old @target and @behind == @size - old @behind
-  claim every id: TaskId { @side(id) == (old self).side(id) }
+  claim every id: TaskId { @side(id) == (old self).side(id) and @blocker(id) is none }
 
   @target = @target.other()
   @behind = @size - @behind
@@ -120,6 +137,9 @@ pub fn Roster.hold(edit self, id: TaskId, blocker: Blocker) {
   require @side(id) == @target.other()
   claim @target == old @target and @behind == old @behind
   claim every other: TaskId { @side(other) == (old self).side(other) }
+  claim every other: TaskId {
+    @blocker(other) == if other == id { blocker } else { (old self).blocker(other) }
+  }
 
   if edit @slots[id.index].task is some(task) { task.hold = Hold { round: @round, blocker } }
 }
@@ -127,6 +147,10 @@ pub fn Roster.hold(edit self, id: TaskId, blocker: Blocker) {
 pub fn Roster.stragglers(self) -> List<Straggler> {
   claim result.size == @behind
   claim every straggler in result { @is_behind(straggler.id) }
+  claim every straggler in result {
+    @name(straggler.id) == straggler.name and @blocker(straggler.id) == straggler.blocker
+  }
+
   claim every id: TaskId {
     if @is_behind(id) {
       any straggler in result { straggler.id == id }

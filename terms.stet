@@ -80,3 +80,38 @@ pub spec fn Machine.is_listed(self, patch: [Change], address: Int) -> Bool {
     @routines.named(change.routine) is some(id) and @routines.all[id].has(address)
   }
 }
+
+// A task's name, or none if it isn't alive.
+pub spec fn Machine.name_of(self, task: TaskId) -> Text? { @tasks.name(task) }
+
+// The reason that `holdouts` gives for a task. The claims of the other calls say what that is.
+pub spec fn Machine.reason_for(self, task: TaskId) -> Reason {
+  blocker = @tasks.blocker(task) else return :no_checkpoint
+  if blocker.routine is some(id) and @routines.all.get(id) is some(routine) {
+    :inside(routine.name, blocker.address)
+  } else {
+    :unknown_address(blocker.address)
+  }
+}
+
+// Whether a reason is true of a stack, and is about the outermost frame that isn't clear.
+pub spec fn Machine.explains(self, reason: Reason, pc: Int, return_addresses: [Int]) -> Bool {
+  (any depth, address in return_addresses {
+    @is_true_of(reason, address, address - 1)
+      and every outer in 0..depth { @is_in_unchanged_routine(return_addresses[outer] - 1) }
+  })
+    or (@is_true_of(reason, pc, pc)
+      and every address in return_addresses { @is_in_unchanged_routine(address - 1) })
+}
+
+// Whether a reason is true of one frame, which was reported as `reported` and is executing `at`.
+spec fn Machine.is_true_of(self, reason: Reason, reported: Int, at: Int) -> Bool {
+  match reason {
+    :no_checkpoint => false
+    :inside(name, address) => address == reported and any routine in @routines.all {
+      routine.name == name and routine.has(at) and differs(@memory, routine)
+    }
+    :unknown_address(address) => address == reported
+      and every routine in @routines.all { not routine.has(at) }
+  }
+}

@@ -47,6 +47,10 @@ pub fn Machine.begin(edit self, patch: [Change]) fails PatchError {
     @stage is :trial and every change in patch { @shows(change) }
   }
 
+  claim if succeeds {
+    every task: TaskId { @reason_for(task) is :no_checkpoint }
+  }
+
   claim every task: TaskId, address: Int { @seen(task, address) == (old self).seen(task, address) }
   claim if fails { identical(self, old self) }
 
@@ -138,6 +142,8 @@ pub fn Machine.checkpoint(edit self, task: TaskId, pc: Int, return_addresses: [I
 
   claim (@view(task) != was.view(task)) == (succeeds and result is :switched)
   claim every other: TaskId { other == task or @view(other) == was.view(other) }
+  claim if succeeds and result is :held { @explains(@reason_for(task), pc, return_addresses) }
+  claim every other: TaskId { other == task or @reason_for(other) == was.reason_for(other) }
   claim identical(@memory, was.memory) and @stage == was.stage
   claim if fails { identical(self, old self) }
 
@@ -211,6 +217,10 @@ pub fn Machine.holdouts(self) -> List<Holdout> {
     @is_holdout(task) == any holdout in result { holdout.task == task }
   }
 
+  claim every holdout in result {
+    @name_of(holdout.task) == holdout.name and @reason_for(holdout.task) == holdout.reason
+  }
+
   claim result.size == @holdout_count()
 
   @tasks.stragglers().map(straggler => Holdout {
@@ -262,6 +272,11 @@ pub fn Machine.confirm(edit self) fails UpdateError {
 pub fn Machine.roll_back(edit self) fails UpdateError {
   claim succeeds == (old @stage is :trial | :rolling_back)
   claim if succeeds { @stage is :rolling_back } else { identical(self, old self) }
+  claim if old @stage is :trial {
+    every task: TaskId { @reason_for(task) is :no_checkpoint }
+  } else {
+    identical(self, old self)
+  }
 
   match @stage {
     :idle => fail :no_update
