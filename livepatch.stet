@@ -61,6 +61,9 @@ pub type Machine {
     if @changed.has(id) { differs(@memory, routine) }
   }
 
+  // A page is only held twice if the views differ in it.
+  claim @memory.copies_only_changes()
+
   // A call that's refused changes nothing.
   claim every pub method {
     if fails { identical(self, old self) }

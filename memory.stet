@@ -42,6 +42,8 @@ pub type Memory { pages: List<Page>, forks: List<Size> = [] }
     if page is :forked(_, _) { @forks.has(number) }
   }
 
+  claim @forks.size == @pages.count(page => page is :forked(_, _))
+
   // Only `map_data` changes which addresses are data.
   claim every pub method except [map_data] {
     every address: Int { @is_data(address) == (old self).is_data(address) }
@@ -70,6 +72,16 @@ pub spec fn Memory.has_room(self, address: Int, size: Int) -> Bool {
 pub spec fn Memory.views_agree(self, address: Int) -> Bool {
   @byte(:base, address) == @byte(:patched, address)
 }
+
+// Whether every page that has two frames needs them, because the views differ somewhere in it.
+pub spec fn Memory.copies_only_changes(self) -> Bool {
+  every number in @forks {
+    any address in number * page_size..(number + 1) * page_size { not @views_agree(address) }
+  }
+}
+
+// How many pages have a frame for each view.
+pub spec fn Memory.copied_pages(self) -> Int { @pages.count(page => page is :forked(_, _)) }
 
 // Whether a view still has every byte that `before` did.
 pub spec fn Memory.keeps(self, before: Memory, view: View) -> Bool {
@@ -196,6 +208,10 @@ pub fn Memory.patch_code(edit self, address: Int, code: [u8]) -> Bool {
   }
 
   claim if result { @has_patch() } else { identical(self, old self) }
+  claim if (old self).copies_only_changes()
+      and every at in address..address + code.size { (old self).views_agree(at) } {
+    @copies_only_changes()
+  }
 
   var done = 0, differs = false
   while done < code.size {
@@ -230,6 +246,7 @@ fn Memory.fork(edit self, number: Size) {
 // Makes both views show what `view` does, and returns how many pages that freed.
 pub fn Memory.keep_only(edit self, view: View) -> Size {
   claim not @has_patch()
+  claim result == (old self).copied_pages() and @copied_pages() == 0
   claim every either: View, at: Int { @byte(either, at) == (old self).byte(view, at) }
 
   for number in @forks {

@@ -58,6 +58,7 @@ pub fn Machine.begin(edit self, patch: [Change]) fails PatchError {
   ids = resolve(@routines, patch)
   for position, change in patch {
     invariant every at: Int { @memory.byte(:base, at) == (old @memory).byte(:base, at) }
+    invariant @memory.copies_only_changes()
     invariant every id: Int {
       if @changed.has(id) {
         any i in 0..position { ids[i] == id }
@@ -303,6 +304,10 @@ pub fn Machine.finish(edit self) -> Size fails UpdateError {
   }
 
   claim if fails { identical(self, old self) }
+
+  claim if succeeds {
+    result == was.memory.copied_pages() and @memory.copied_pages() == 0
+  }
 
   // Both views end up as the one that was decided on, even if there's no task to see it.
   claim if succeeds {
