@@ -1,4 +1,5 @@
-import livepatch { Change, Holdout, UpdateError, View }
+import bytes
+import livepatch { Change, Holdout, Machine, UpdateError, View, page_size }
 import ./plant { bytes_in, main_loop, new_weld, paint, plant, weld }
 
 test "old pages outlast the last task until the patch is confirmed" {
@@ -87,4 +88,25 @@ test "the next update starts from the last, and forgets what that changed" {
   expect machine.holdouts()[0].reason == :no_checkpoint
   expect machine.checkpoint(task, weld, []) == :switched
   expect machine.read_u8(task, weld) == 9 and machine.read_u8(task, paint) == 8
+}
+
+// Unlike `pages_in_use`, this counts all that the machine holds, in the page table or not.
+fn pages_held(machine: Machine) -> Int {
+  (bytes.memory_size(machine) else panic("a machine can be measured")) / page_size
+}
+
+test "a machine holds the old pages until finish, and not after" {
+  var machine = plant()
+  machine.load("long", 0x2000, [4], spare: 2 * page_size - 1)
+  task = machine.spawn("arm")
+  before = pages_held(machine)
+  for round in 0..20 {
+    machine.begin([Change { routine: "long", code: List.filled(2 * page_size, u8(round + 1)) }])
+    expect machine.checkpoint(task, main_loop, []) == :switched
+    if round % 2 == 0 { machine.confirm() } else { machine.roll_back() }
+    _ = machine.checkpoint(task, main_loop, [])
+    expect pages_held(machine) == before + 2
+    _ = machine.finish()
+    expect pages_held(machine) == before
+  }
 }

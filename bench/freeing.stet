@@ -1,0 +1,57 @@
+// Fails unless `finish` gives memory back, going by the operating system's count of this process.
+//
+// Several machines are patched in turn, and all stay alive. If each update's pages are freed, the
+// next one reuses them, and the peak stays where the first update left it.
+import livepatch { Change, Machine }
+import unix { Process }
+
+const code_size = 8 << 20
+const machine_count = 8
+const rounds = 10
+
+fn peak_bytes() -> Int {
+  :ok(_, _, peak) = Process.resource_usage() else panic("the peak memory can't be read")
+  peak
+}
+
+fn loaded_machine(code: [u8]) -> Machine {
+  var machine = Machine.new(code_size)
+  machine.load("all", 0, code)
+  machine
+}
+
+fn update(edit machine: Machine, patch: [Change], keeps_patch: Bool) {
+  machine.begin(patch)
+  if keeps_patch { machine.confirm() } else { machine.roll_back() }
+  _ = machine.finish()
+}
+
+fn main() -> u8 {
+  var patch = [Change { routine: "all", code: List.filled(code_size, u8(255)) }]
+  var machines = List.filled_by(machine_count, _ => loaded_machine(patch[0].code))
+  loaded = peak_bytes()
+
+  var after_first = 0
+  for round in 0..rounds {
+    patch[0].code.fill(u8(round))
+    for edit machine in machines {
+      update(edit machine, patch, keeps_patch: round % 2 == 0)
+      if after_first == 0 { after_first = peak_bytes() }
+    }
+  }
+
+  first = after_first - loaded
+  rest = peak_bytes() - after_first
+  Console.print("The first update raised the peak by {first} bytes, and all the rest by {rest}.")
+  if first < code_size / 2 {
+    Log.line("the peak doesn't show the copied pages, so it can't show a leak")
+    return 1
+  }
+
+  if rest > code_size / 2 {
+    Log.line("finished updates are holding on to memory")
+    return 1
+  }
+
+  0
+}
