@@ -148,6 +148,7 @@ pub type Machine {
 // whole pages. A page that isn't mapped only costs its entry in the page table.
 pub fn Machine.new(size: Size) -> Machine {
   claim result.stage is :idle and every task: TaskId { not result.is_alive(task) }
+  claim result.routines.all.is_empty() and result.memory.is_blank(size)
 
   tasks = Roster.new()
   Machine { memory: Memory.new(size), routines: Routines.new(), base_side: tasks.target, tasks }

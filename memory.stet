@@ -90,6 +90,12 @@ pub spec fn Memory.keeps(self, before: Memory, view: View) -> Bool {
   }
 }
 
+// Whether nothing is mapped, and there are just enough pages for `size` bytes.
+pub spec fn Memory.is_blank(self, size: Int) -> Bool {
+  size <= @pages.size * page_size < size + page_size
+    and every view: View, address: Int { @byte(view, address) is none }
+}
+
 // Returns a memory with nothing mapped. Its size is rounded up to whole pages.
 pub fn Memory.new(size: Size) -> Memory {
   claim not result.has_patch()
