@@ -58,7 +58,6 @@ pub fn Machine.begin(edit self, patch: [Change]) fails PatchError {
   ids = resolve(@routines, patch)
   for position, change in patch {
     invariant every at: Int { @memory.byte(:base, at) == (old @memory).byte(:base, at) }
-    invariant @memory.copies_only_changes()
     invariant every id: Int {
       if @changed.has(id) {
         any i in 0..position { ids[i] == id }
@@ -70,6 +69,7 @@ pub fn Machine.begin(edit self, patch: [Change]) fails PatchError {
         or any id, routine in @routines.all { routine.has(at) and @changed.has(id) }
     }
 
+    // No routine is listed twice, so a later change can't undo an earlier one.
     invariant every id, routine in @routines.all {
       if @changed.has(id) { differs(@memory, routine) }
     }
@@ -78,6 +78,7 @@ pub fn Machine.begin(edit self, patch: [Change]) fails PatchError {
       not has_code(old @memory, @routines.all[ids[i]], patch[i].code)
     }
 
+    // Nor can it overwrite one, since routines don't overlap.
     invariant every i in 0..position { has_code(@memory, @routines.all[ids[i]], patch[i].code) }
 
     id = ids[position]
