@@ -159,7 +159,7 @@ pub fn Machine.map_data(edit self, address: Int, size: Int) fails MapError {
   spec was = old self
 
   claim succeeds
-    == (@memory.has_room(address, size)
+    == (was.memory.has_room(address, size)
       and address % page_size == 0
       and size % page_size == 0
       and every at in address..address + size { was.byte(:base, at) is none })
