@@ -7,12 +7,14 @@
 
 ## Rules that must always hold
 1. A task never switches views while a changed routine is on its stack, and it switches at its first checkpoint outside them all.
-2. Data written through either view is visible through both at once.
-3. Old pages are freed only after the last task has left them and the patch has been confirmed.
+2. Data written through either view is visible through both at once, and only a write changes it.
+3. Old pages are freed only after the last task has left them and the patch has been confirmed. `finish` then gives their memory back, and both views have the patch.
 4. The two views differ only in the changed routines, and a task that hasn't switched sees none of the patch.
 5. Switching takes constant time, however many tasks, pages and routines there are.
 6. The supervisor's list has exactly the tasks that are holding up the update, each with its reason.
 7. A call that's refused changes nothing.
+8. Only `exit` ends a task, and only the one that it names.
+9. Only an update changes the bytes of a routine that's been loaded.
 
 ## Other rules
 - A routine counts as changed only if its bytes differ. A patch that changes no byte is refused.

@@ -51,18 +51,37 @@ demo/main.stet is a longer example, in which three robot arms run a small progra
 The machine takes a task's word for its stack, so report all of it. For a task that's asleep, call `checkpoint` on its behalf. To share a machine between threads, put it behind a `locked port`, as tests/cores.tests does.
 
 ## What's proved
+**Tasks**
 - A checkpoint switches a task exactly when it has yet to switch, and every frame that it reports is in a known routine whose bytes are the same in both views. No byte of a routine on that stack changes under it, and no other call moves it to other code.
-- A write that succeeds is in both views at once, and changes no other byte. It succeeds exactly when the task is alive and the whole range is data. A read gives what the task's view holds. That's for `read` and `write`. The forms for one number, which call them, are only tested.
-- During an update, old code is given up only by `finish`, only after `confirm`, and only when no task is left in it. `finish` changes no byte that any task sees.
-- After `begin`, the patched view has the patch's code, the views differ only in the routines that it names, and every task still sees what it did. Which patches it accepts is only tested.
-- `holdouts` lists exactly the tasks that have yet to switch. Their names and reasons are only tested.
-- A call that's refused leaves the machine as it was.
+- Only `spawn` starts a task, and it starts in the view that the others are moving to. Only `exit` ends a task, and only the one that it names. That task's id stays dead.
+- `holdouts` lists exactly the tasks that have yet to switch, each with the name that it was given. Its reason is the outermost frame that held it at its latest checkpoint, or else that it hasn't reported since `begin` or `roll_back`.
 - A checkpoint never panics, allocates or frees.
 
-Also only tested are what `load` and `map_data` accept and put in memory, how many pages are copied and freed, that an exited task's id stays dead, and sharing between threads. The main test compares a machine with a plain model through long runs of updates. Outside `checkpoint`, indexes and sums that aren't proved safe are checked at run time.
+**Data**
+- A write succeeds exactly when the task is alive and the whole range is data. It's then in both views at once, and changes no other byte. No other call changes or unmaps data.
+- A read succeeds exactly when the task is alive and the whole range is mapped, and gives what the task's view holds. That goes for the forms for one number too, and `inspect` does the same for a view.
+- `map_data` accepts exactly the whole, unmapped pages inside the machine, and fills them with zeros.
+
+**Code**
+- `load` accepts a routine exactly when there's no update, its name is new, and its room is at least a byte, inside the machine, and clear of data and other routines. It puts the code in both views, and changes no other routine.
+- `begin` accepts a patch exactly when there's no update, each change names a different routine and fits its room, and some byte would change. The patched view then has the patch's code, the views differ only in the routines that it names, and every task still sees what it did. A page is only copied if the views differ in it.
+- Neither view's code changes between `begin` and `finish`. Old code is given up only by `finish`, only after `confirm`, and only when no task is left in it.
+- After `finish`, both views have the patch if it was confirmed, and the old code if it was rolled back, whether or not there are tasks. No byte that a task sees has changed. The page table has no second copy of any page, and the result is how many it had.
+
+A call that's refused leaves the machine as it was.
+
+**Where the proofs stop.** They go by the stack that a task reports, and are about one call at a time. The rules that say "only" or "no other call" cover each public method of `Machine`, including any that's added later. Outside `checkpoint`, they're about calls that don't panic: indexes, sums and requirements that aren't proved safe are checked at run time. Running out of memory isn't covered.
+
+## What's only tested
+- **That a switch takes constant time.** test/constant_time.sh counts the work of the first switch, the last and those between, and of held and settled checkpoints. It fails if any does more on a machine with 40 times the tasks, routines and pages. That machine has one routine on each page.
+- **That freed pages are really given back.** tests/finishing.tests measures all that a machine holds, and test/freeing.sh watches a process's peak memory through 80 updates of 8 MB.
+- **Sharing between threads,** in a simulation of four cores.
+- Which error a refused call gives, which address a fault names, the wording of messages, and the count that `pages_in_use` returns.
+
+tests/model.tests also compares a machine with a plain model through long runs of updates.
 
 ## Speed
-A switch sets one field and lowers one count. The check before it looks up each frame among the routines of one page. That these take constant time is measured, and not proved. bench/main.stet gave these times on one core. The larger machine doesn't fit in the processor's caches.
+A switch sets one field and lowers one count. The check before it looks up each frame by a binary search of the routines on one page. bench/main.stet gave these times on one core. The larger machine doesn't fit in the processor's caches.
 
 | | 100 routines, 1,000 tasks | 1,000,000 of each |
 |-|-:|-:|
@@ -71,4 +90,4 @@ A switch sets one field and lowers one count. The check before it looks up each 
 | One that switches, with 17 scattered frames | 220 ns | 790 ns |
 | `read_u32` | 3 ns | 3 ns |
 
-`begin` and `finish` take time in proportion to the patched routines and pages, and `holdouts` to the most tasks that there have been at once.
+`begin` and `finish` take time in proportion to the patched routines and pages, and `holdouts` to the most tasks that there have been at once. `begin` also clears up to one bit for each routine in the machine.
