@@ -242,6 +242,7 @@ pub fn Machine.load(edit self, name: Str, address: Int, code: [u8], spare: Size 
     fail LoadError.overlaps(@routines.all[id].name)
   }
 
+  @memory.check_no_data(address, size)
   @memory.load_code(address, padded(code, size))
   @routines.add(name, address, address + size)
 }

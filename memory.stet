@@ -158,29 +158,29 @@ inline fn first_piece(address: Int, size: Int) -> Piece {
   Piece { page: address / page_size, offset, size: min(page_size - offset, size) }
 }
 
-// Puts code in both views, and maps the pages that it needs. They may hold other code already.
-pub fn Memory.load_code(edit self, address: Int, code: [u8]) fails MapError {
-  require not @has_patch()
-  claim not @has_patch()
-  claim succeeds
-    == ((old self).has_room(address, code.size)
-      and every at in address..address + code.size { not (old self).is_data(at) })
-  claim if fails { identical(self, old self) }
+// Fails if a range touches a page of data, which can't also hold code.
+pub fn Memory.check_no_data(self, address: Int, size: Int) fails MapError {
+  proved require @has_room(address, size)
+  claim succeeds == every at in address..address + size { not @is_data(at) }
 
-  claim if succeeds {
-    every view: View, at: Int {
-      if address <= at < address + code.size {
-        @byte(view, at) == code[at - address]
-      } else {
-        (old self).byte(view, at) is none or @byte(view, at) == (old self).byte(view, at)
-      }
-    }
-  }
-
-  @check_range(address, code.size)
-  for number in address / page_size..(address + code.size).ceil_div(page_size) {
+  for number in address / page_size..(address + size).ceil_div(page_size) {
     prove (@pages[number] is :data(_)) == @is_data(max(address, number * page_size))
     if @pages[number] is :data(_) { fail :already_mapped(number * page_size) }
+  }
+}
+
+// Puts code in both views, and maps the pages that it needs. They may hold other code already.
+pub fn Memory.load_code(edit self, address: Int, code: [u8]) {
+  require not @has_patch()
+  proved require @has_room(address, code.size)
+  proved require every at in address..address + code.size { not @is_data(at) }
+  claim not @has_patch()
+  claim every view: View, at: Int {
+    if address <= at < address + code.size {
+      @byte(view, at) == code[at - address]
+    } else {
+      (old self).byte(view, at) is none or @byte(view, at) == (old self).byte(view, at)
+    }
   }
 
   var done = 0

@@ -67,7 +67,7 @@ test "code can share a page with code, but not with data" {
   var memory = two_data_pages()
   memory.load_code(10, [1, 2])
   memory.load_code(12, [3])
-  expect memory.load_code(page_size - 1, [4, 5]) fails :already_mapped(4096)
+  expect memory.check_no_data(page_size - 1, 2) fails :already_mapped(4096)
   expect memory.map_data(0, page_size) fails :already_mapped(0)
   expect memory.bytes(9, 5, each(View.all)) == [0, 1, 2, 3, 0]
   expect memory.bytes(page_size - 1, 2) == [0, 0] and memory.pages_in_use() == 3
