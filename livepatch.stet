@@ -129,6 +129,16 @@ pub type Machine {
     every address: Int { @is_data(address) == (old self).is_data(address) }
   }
 
+  // Only `map_data` and `load` map a page, and nothing unmaps one, so a wild address stays a fault.
+  claim every pub method except [map_data, load] {
+    every view: View, address: Int {
+      (@byte(view, address) is none) == ((old self).byte(view, address) is none)
+    }
+  }
+
+  // A machine keeps the size that it was made with.
+  claim every pub method { @memory.page_count() == (old @memory).page_count() }
+
   // Only `load` changes which routines there are, or where.
   claim every pub method except [load] { @routines.all == old @routines.all }
 
@@ -213,7 +223,7 @@ pub fn Machine.load(edit self, name: Str, address: Int, code: [u8], spare: Size 
       if address <= at < end {
         @byte(view, at) == (code.get(at - address) else 0)
       } else {
-        was.byte(view, at) is none or @byte(view, at) == was.byte(view, at)
+        @byte(view, at) == was.memory.byte_once_mapped(address, end, view, at)
       }
     }
   }

@@ -64,6 +64,15 @@ pub spec fn Memory.is_data(self, address: Int) -> Bool {
   0 <= address < @pages.size * page_size and @pages[address / page_size] is :data(_)
 }
 
+pub spec fn Memory.page_count(self) -> Int { @pages.size }
+
+// What a view would have at `at`, if each unmapped page that `start..end` touches became zeros.
+pub spec fn Memory.byte_once_mapped(self, start: Int, end: Int, view: View, at: Int) -> u8? {
+  first = at - at.floor_mod(page_size)
+  is_touched = max(start, first) < min(end, first + page_size)
+  if is_touched and @byte(view, at) is none { 0 } else { @byte(view, at) }
+}
+
 // Whether a range has at least one address, and is all inside the memory.
 pub spec fn Memory.has_room(self, address: Int, size: Int) -> Bool {
   0 <= address < address + size <= @pages.size * page_size
@@ -179,12 +188,20 @@ pub fn Memory.load_code(edit self, address: Int, code: [u8]) {
     if address <= at < address + code.size {
       @byte(view, at) == code[at - address]
     } else {
-      (old self).byte(view, at) is none or @byte(view, at) == (old self).byte(view, at)
+      @byte(view, at) == (old self).byte_once_mapped(address, address + code.size, view, at)
     }
   }
 
   var done = 0
   while done < code.size {
+    invariant every view: View, at: Int {
+      if address <= at < address + done {
+        @byte(view, at) == code[at - address]
+      } else {
+        @byte(view, at) == (old self).byte_once_mapped(address, address + done, view, at)
+      }
+    }
+
     Piece { page, offset, size } = first_piece(address + done, code.size - done)
     if @pages[page] is :unmapped { @pages[page] = :code(zeroed_frame()) }
     :code(frame) = edit @pages[page] else panic("the page isn't data, and none is forked")
