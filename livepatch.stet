@@ -301,6 +301,8 @@ pub inline fn Machine.view(self, task: TaskId) -> View? {
 pub inline fn Machine.read(self, task: TaskId, address: Int, edit into: [u8])
     fails Fault | NoSuchTask {
   claim succeeds == @can_read(task, address, into.size)
+  claim if fails Fault(fault) { @memory.is_first_fault(fault, :reading, address) }
+  claim if fails NoSuchTask(_) { not @is_alive(task) }
   claim if succeeds { @sees(task, address, into) } else { into == old into }
 
   @memory.read(@view(task) else fail NoSuchTask {}, address, edit into)
@@ -310,6 +312,8 @@ pub inline fn Machine.read(self, task: TaskId, address: Int, edit into: [u8])
 pub inline fn Machine.write(edit self, task: TaskId, address: Int, bytes: [u8])
     fails Fault | NoSuchTask {
   claim succeeds == (old self).can_write(task, address, bytes.size)
+  claim if fails Fault(fault) { @memory.is_first_fault(fault, :writing, address) }
+  claim if fails NoSuchTask(_) { not @is_alive(task) }
   claim if succeeds { @memory.is_after_write(old @memory, address, bytes) }
   claim if fails { identical(self, old self) }
 
@@ -322,7 +326,11 @@ pub fn Machine.inspect(self, view: View, address: Int, edit into: [u8]) fails Fa
   claim succeeds == every at in address..address + into.size { @byte(view, at) is not none }
   claim if succeeds {
     every i in 0..into.size { @byte(view, address + i) == into[i] }
+  } else {
+    into == old into
   }
+
+  claim if fails Fault(fault) { @memory.is_first_fault(fault, :reading, address) }
 
   @memory.read(view, address, edit into)
 }
@@ -331,6 +339,8 @@ pub fn Machine.inspect(self, view: View, address: Int, edit into: [u8]) fails Fa
 
 pub fn Machine.read_u8(self, task: TaskId, address: Int) -> u8 fails Fault | NoSuchTask {
   claim succeeds == @can_read(task, address, 1)
+  claim if fails Fault(fault) { @memory.is_first_fault(fault, :reading, address) }
+  claim if fails NoSuchTask(_) { not @is_alive(task) }
   claim if succeeds { @sees(task, address, [result]) }
 
   var bytes = [u8(0); 1]
@@ -340,6 +350,8 @@ pub fn Machine.read_u8(self, task: TaskId, address: Int) -> u8 fails Fault | NoS
 
 pub fn Machine.read_u32(self, task: TaskId, address: Int) -> u32 fails Fault | NoSuchTask {
   claim succeeds == @can_read(task, address, 4)
+  claim if fails Fault(fault) { @memory.is_first_fault(fault, :reading, address) }
+  claim if fails NoSuchTask(_) { not @is_alive(task) }
   claim if succeeds { @sees(task, address, result.le_bytes()) }
 
   var bytes = [u8(0); 4]
@@ -349,6 +361,8 @@ pub fn Machine.read_u32(self, task: TaskId, address: Int) -> u32 fails Fault | N
 
 pub fn Machine.read_u64(self, task: TaskId, address: Int) -> u64 fails Fault | NoSuchTask {
   claim succeeds == @can_read(task, address, 8)
+  claim if fails Fault(fault) { @memory.is_first_fault(fault, :reading, address) }
+  claim if fails NoSuchTask(_) { not @is_alive(task) }
   claim if succeeds { @sees(task, address, result.le_bytes()) }
 
   var bytes = [u8(0); 8]
@@ -358,6 +372,8 @@ pub fn Machine.read_u64(self, task: TaskId, address: Int) -> u64 fails Fault | N
 
 pub fn Machine.write_u8(edit self, task: TaskId, address: Int, value: u8) fails Fault | NoSuchTask {
   claim succeeds == (old self).can_write(task, address, 1)
+  claim if fails Fault(fault) { @memory.is_first_fault(fault, :writing, address) }
+  claim if fails NoSuchTask(_) { not @is_alive(task) }
   claim if succeeds { @memory.is_after_write(old @memory, address, [value]) }
 
   @write(task, address, [value])
@@ -366,6 +382,8 @@ pub fn Machine.write_u8(edit self, task: TaskId, address: Int, value: u8) fails 
 pub fn Machine.write_u32(edit self, task: TaskId, address: Int, value: u32)
     fails Fault | NoSuchTask {
   claim succeeds == (old self).can_write(task, address, 4)
+  claim if fails Fault(fault) { @memory.is_first_fault(fault, :writing, address) }
+  claim if fails NoSuchTask(_) { not @is_alive(task) }
   claim if succeeds {
     @memory.is_after_write(old @memory, address, value.le_bytes())
   }
@@ -376,6 +394,8 @@ pub fn Machine.write_u32(edit self, task: TaskId, address: Int, value: u32)
 pub fn Machine.write_u64(edit self, task: TaskId, address: Int, value: u64)
     fails Fault | NoSuchTask {
   claim succeeds == (old self).can_write(task, address, 8)
+  claim if fails Fault(fault) { @memory.is_first_fault(fault, :writing, address) }
+  claim if fails NoSuchTask(_) { not @is_alive(task) }
   claim if succeeds {
     @memory.is_after_write(old @memory, address, value.le_bytes())
   }

@@ -294,6 +294,7 @@ pub inline fn Memory.read(self, view: View, address: Int, edit into: [u8]) fails
   }
 
   claim if fails { into == old into }
+  claim if fails Fault(fault) { @is_first_fault(fault, :reading, address) }
 
   offset = address & (page_size - 1)
   if offset + into.size <= page_size and @frame(view, address) is some(frame) {
@@ -310,6 +311,7 @@ fn Memory.read_pages(self, view: View, address: Int, edit into: [u8]) fails Faul
   }
 
   claim if fails { into == old into }
+  claim if fails Fault(fault) { @is_first_fault(fault, :reading, address) }
 
   @check_access(:reading, address, into.size)
   var done = 0
@@ -338,6 +340,7 @@ pub spec fn Memory.is_after_write(self, before: Memory, address: Int, bytes: [u8
 pub inline fn Memory.write(edit self, address: Int, bytes: [u8]) fails Fault {
   claim succeeds == every at in address..address + bytes.size { (old self).is_data(at) }
   claim if succeeds { @is_after_write(old self, address, bytes) } else { identical(self, old self) }
+  claim if fails Fault(fault) { @is_first_fault(fault, :writing, address) }
 
   offset = address & (page_size - 1)
   if offset + bytes.size <= page_size and 0 <= address < @size() {
@@ -353,6 +356,7 @@ pub inline fn Memory.write(edit self, address: Int, bytes: [u8]) fails Fault {
 fn Memory.write_pages(edit self, address: Int, bytes: [u8]) fails Fault {
   claim succeeds == every at in address..address + bytes.size { (old self).is_data(at) }
   claim if succeeds { @is_after_write(old self, address, bytes) } else { identical(self, old self) }
+  claim if fails Fault(fault) { @is_first_fault(fault, :writing, address) }
 
   @check_access(:writing, address, bytes.size)
   var done = 0
@@ -373,14 +377,24 @@ inline fn Memory.frame(self, view: View, address: Int) -> read Frame? {
   }
 }
 
-type Access = reading | writing
+pub type Access = reading | writing
 
 spec fn Memory.allows(self, access: Access, address: Int) -> Bool {
   if access is :writing { @is_data(address) } else { @byte(:base, address) is not none }
 }
 
+// Whether a fault is true of its address, and that's the first from `start` on that's out of reach.
+pub spec fn Memory.is_first_fault(self, fault: Fault, access: Access, start: Int) -> Bool {
+  :unmapped(at) | :read_only(at) = fault
+  start <= at
+    and not @allows(access, at)
+    and (fault is :unmapped(_)) == (@byte(:base, at) is none)
+    and every earlier in start..at { @allows(access, earlier) }
+}
+
 fn Memory.check_access(self, access: Access, address: Int, size: Size) fails Fault {
   claim succeeds == every at in address..address + size { @allows(access, at) }
+  claim if fails Fault(fault) { @is_first_fault(fault, access, address) }
 
   var done = 0
   while done < size {
