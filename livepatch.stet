@@ -301,9 +301,10 @@ pub inline fn Machine.view(self, task: TaskId) -> View? {
 pub inline fn Machine.read(self, task: TaskId, address: Int, edit into: [u8])
     fails Fault | NoSuchTask {
   claim succeeds == @can_read(task, address, into.size)
+  claim if succeeds { @sees(task, address, into) } else { into == old into }
   claim if fails Fault(fault) { @memory.is_first_fault(fault, :reading, address) }
   claim if fails NoSuchTask(_) { not @is_alive(task) }
-  claim if succeeds { @sees(task, address, into) } else { into == old into }
+  claim never panics
 
   @memory.read(@view(task) else fail NoSuchTask {}, address, edit into)
 }
@@ -312,10 +313,11 @@ pub inline fn Machine.read(self, task: TaskId, address: Int, edit into: [u8])
 pub inline fn Machine.write(edit self, task: TaskId, address: Int, bytes: [u8])
     fails Fault | NoSuchTask {
   claim succeeds == (old self).can_write(task, address, bytes.size)
-  claim if fails Fault(fault) { @memory.is_first_fault(fault, :writing, address) }
-  claim if fails NoSuchTask(_) { not @is_alive(task) }
   claim if succeeds { @memory.is_after_write(old @memory, address, bytes) }
   claim if fails { identical(self, old self) }
+  claim if fails Fault(fault) { @memory.is_first_fault(fault, :writing, address) }
+  claim if fails NoSuchTask(_) { not @is_alive(task) }
+  claim never panics
 
   if @view(task) is none { fail NoSuchTask {} }
   @memory.write(address, bytes)
@@ -331,6 +333,7 @@ pub fn Machine.inspect(self, view: View, address: Int, edit into: [u8]) fails Fa
   }
 
   claim if fails Fault(fault) { @memory.is_first_fault(fault, :reading, address) }
+  claim never panics
 
   @memory.read(view, address, edit into)
 }
@@ -339,9 +342,10 @@ pub fn Machine.inspect(self, view: View, address: Int, edit into: [u8]) fails Fa
 
 pub fn Machine.read_u8(self, task: TaskId, address: Int) -> u8 fails Fault | NoSuchTask {
   claim succeeds == @can_read(task, address, 1)
+  claim if succeeds { @sees(task, address, [result]) }
   claim if fails Fault(fault) { @memory.is_first_fault(fault, :reading, address) }
   claim if fails NoSuchTask(_) { not @is_alive(task) }
-  claim if succeeds { @sees(task, address, [result]) }
+  claim never panics
 
   var bytes = [u8(0); 1]
   @read(task, address, edit bytes)
@@ -350,9 +354,10 @@ pub fn Machine.read_u8(self, task: TaskId, address: Int) -> u8 fails Fault | NoS
 
 pub fn Machine.read_u32(self, task: TaskId, address: Int) -> u32 fails Fault | NoSuchTask {
   claim succeeds == @can_read(task, address, 4)
+  claim if succeeds { @sees(task, address, result.le_bytes()) }
   claim if fails Fault(fault) { @memory.is_first_fault(fault, :reading, address) }
   claim if fails NoSuchTask(_) { not @is_alive(task) }
-  claim if succeeds { @sees(task, address, result.le_bytes()) }
+  claim never panics
 
   var bytes = [u8(0); 4]
   @read(task, address, edit bytes)
@@ -361,9 +366,10 @@ pub fn Machine.read_u32(self, task: TaskId, address: Int) -> u32 fails Fault | N
 
 pub fn Machine.read_u64(self, task: TaskId, address: Int) -> u64 fails Fault | NoSuchTask {
   claim succeeds == @can_read(task, address, 8)
+  claim if succeeds { @sees(task, address, result.le_bytes()) }
   claim if fails Fault(fault) { @memory.is_first_fault(fault, :reading, address) }
   claim if fails NoSuchTask(_) { not @is_alive(task) }
-  claim if succeeds { @sees(task, address, result.le_bytes()) }
+  claim never panics
 
   var bytes = [u8(0); 8]
   @read(task, address, edit bytes)
@@ -372,9 +378,10 @@ pub fn Machine.read_u64(self, task: TaskId, address: Int) -> u64 fails Fault | N
 
 pub fn Machine.write_u8(edit self, task: TaskId, address: Int, value: u8) fails Fault | NoSuchTask {
   claim succeeds == (old self).can_write(task, address, 1)
+  claim if succeeds { @memory.is_after_write(old @memory, address, [value]) }
   claim if fails Fault(fault) { @memory.is_first_fault(fault, :writing, address) }
   claim if fails NoSuchTask(_) { not @is_alive(task) }
-  claim if succeeds { @memory.is_after_write(old @memory, address, [value]) }
+  claim never panics
 
   @write(task, address, [value])
 }
@@ -382,11 +389,13 @@ pub fn Machine.write_u8(edit self, task: TaskId, address: Int, value: u8) fails 
 pub fn Machine.write_u32(edit self, task: TaskId, address: Int, value: u32)
     fails Fault | NoSuchTask {
   claim succeeds == (old self).can_write(task, address, 4)
-  claim if fails Fault(fault) { @memory.is_first_fault(fault, :writing, address) }
-  claim if fails NoSuchTask(_) { not @is_alive(task) }
   claim if succeeds {
     @memory.is_after_write(old @memory, address, value.le_bytes())
   }
+
+  claim if fails Fault(fault) { @memory.is_first_fault(fault, :writing, address) }
+  claim if fails NoSuchTask(_) { not @is_alive(task) }
+  claim never panics
 
   @write(task, address, value.le_bytes())
 }
@@ -394,11 +403,13 @@ pub fn Machine.write_u32(edit self, task: TaskId, address: Int, value: u32)
 pub fn Machine.write_u64(edit self, task: TaskId, address: Int, value: u64)
     fails Fault | NoSuchTask {
   claim succeeds == (old self).can_write(task, address, 8)
-  claim if fails Fault(fault) { @memory.is_first_fault(fault, :writing, address) }
-  claim if fails NoSuchTask(_) { not @is_alive(task) }
   claim if succeeds {
     @memory.is_after_write(old @memory, address, value.le_bytes())
   }
+
+  claim if fails Fault(fault) { @memory.is_first_fault(fault, :writing, address) }
+  claim if fails NoSuchTask(_) { not @is_alive(task) }
+  claim never panics
 
   @write(task, address, value.le_bytes())
 }
