@@ -1,6 +1,8 @@
 // Runs the same steps on a Machine and on a plain model of the spec, and compares all that can be
 // seen after each. The model has no pages or counts: each task has its own copy of all the code.
-import livepatch { Change, Holdout, Machine, Outcome, Reason, Stage, TaskId }
+import livepatch {
+  Change, Holdout, Machine, Outcome, PatchError, Reason, Stage, TaskId, UpdateError,
+}
 import random
 
 // Four routines of 8 bytes, end to end. The second crosses a page boundary.
@@ -71,19 +73,40 @@ fn Model.forget_reasons(edit self) {
   for edit task in @tasks { task.reason = :no_checkpoint }
 }
 
-fn Model.begin(edit self, patch: [(Few, Code)]) -> Bool {
-  if @stage is not :idle { return false }
+// Returns why the patch is refused, if it is.
+fn Model.begin(edit self, patch: [(Few, Code)]) -> PatchError? {
+  if @stage is not :idle { return :update_in_progress }
   var code = copy @old_code
-  for (routine, bytes) in patch {
-    if bytes.size > 8 or patch.count(other => other.0 == routine) > 1 { return false }
+  for position, (routine, bytes) in patch {
+    if patch[..position].any(other => other.0 == routine) { return :listed_twice(names[routine]) }
+    if bytes.size > 8 { return :too_large(names[routine], 8) }
     for k in 0..8 { code[Int(routine) * 8 + k] = bytes.get(k) else 0 }
   }
 
-  if code == @old_code { return false }
+  if code == @old_code { return :changes_nothing }
   @new_code = code
   @stage = :trial
   @forget_reasons()
-  true
+  none
+}
+
+// Why a patch can't be confirmed or rolled back, when it can't.
+fn Model.decision_refusal(self) -> UpdateError {
+  match @stage {
+    :idle => :no_update
+    :trial => panic("either decision is open during a trial")
+    :confirmed => :already_confirmed
+    :rolling_back => :already_rolling_back
+  }
+}
+
+// Why an update can't be finished, when it can't.
+fn Model.finish_refusal(self) -> UpdateError {
+  match @stage {
+    :idle => :no_update
+    :trial => :undecided
+    :confirmed | :rolling_back => :tasks_remain(@holdouts().size)
+  }
 }
 
 fn take_step(edit machine: Machine, edit model: Model, step: Step) {
@@ -103,31 +126,31 @@ fn take_step(edit machine: Machine, edit model: Model, step: Step) {
     }
     :begin(patch) => {
       changes = patch.map(((at, code)) => Change { routine: names[at], code: code.map(b => u8(b)) })
-      if model.begin(patch) {
-        machine.begin(changes)
+      if model.begin(patch) is some(refusal) {
+        expect machine.begin(changes) fails error and error == refusal
       } else {
-        expect machine.begin(changes) fails _
+        machine.begin(changes)
       }
     }
     :confirm => if model.stage is :trial | :confirmed {
       machine.confirm()
       model.stage = :confirmed
     } else {
-      expect machine.confirm() fails _
+      expect machine.confirm() fails error and error == model.decision_refusal()
     }
     :roll_back => if model.stage is :trial | :rolling_back {
       machine.roll_back()
       if model.stage is :trial { model.forget_reasons() }
       model.stage = :rolling_back
     } else {
-      expect machine.roll_back() fails _
+      expect machine.roll_back() fails error and error == model.decision_refusal()
     }
     :finish => if model.stage is :confirmed | :rolling_back and model.holdouts().is_empty() {
       expect machine.finish() == model.differing_pages()
       kept = model.wanted()
       model = Model { ..model, old_code: kept, new_code: kept, stage: :idle }
     } else {
-      expect machine.finish() fails _
+      expect machine.finish() fails error and error == model.finish_refusal()
     }
   }
 }
