@@ -50,6 +50,11 @@ demo/main.stet is a longer example, in which three robot arms run a small progra
 
 The machine takes a task's word for its stack, so report all of it. For a task that's asleep, call `checkpoint` on its behalf. To share a machine between threads, put it behind a `locked port`, as tests/cores.tests does.
 
+The machine can't tell when you get these wrong, and each can put new code under a task that's partway through the old:
+- **Interrupts.** A return address stands for the call just before it. So for a frame that was interrupted, report one more than the address where it will resume.
+- **New tasks.** `spawn` assumes an empty stack. During an update, start the task at the top of a routine, and don't give it a copy of another's stack, as `fork` would.
+- **Several machines.** Only pass a machine the ids that it made. Another machine's id isn't refused if a task here has the same one.
+
 ## What's proved
 **Tasks**
 - A checkpoint switches a task exactly when it has yet to switch, and every frame that it reports is in a known routine whose bytes are the same in both views. No byte of a routine on that stack changes under it, and no other call moves it to other code.

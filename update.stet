@@ -130,8 +130,9 @@ pub type Outcome =
 // Reports a task's call stack, and switches its view if that's due and safe.
 //
 // `pc` is the address of the task's next instruction. `return_addresses` has the return address of
-// each call that it's inside, outermost first. A task that's asleep can't report, so do it on its
-// behalf.
+// each call that it's inside, outermost first. For a frame that was interrupted, and made no call,
+// give one more than the address where it will resume. A task that's asleep can't report, so do it
+// on its behalf.
 pub fn Machine.checkpoint(edit self, task: TaskId, pc: Int, return_addresses: [Int]) -> Outcome
     fails NoSuchTask {
   spec was = old self

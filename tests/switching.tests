@@ -41,6 +41,17 @@ test is_held {
   paint, [Int.max_value()]                    => true
 }
 
+test "a frame that was interrupted at any byte of a changed routine holds its task" {
+  var machine = plant()
+  task = machine.spawn("arm")
+  machine.begin([Change { routine: "paint", code: [8] }])
+  resumes_at = paint + each(0..16)
+  expect machine.checkpoint(task, main_loop, [resumes_at + 1]) == :held
+
+  // Without the extra 1, paint's first byte stands for a call at the end of weld.
+  expect machine.checkpoint(task, main_loop, [paint]) == :switched
+}
+
 test "data written through either view is visible through both" {
   var machine = plant()
   stayed = machine.spawn("stayed")
