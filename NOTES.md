@@ -16,9 +16,10 @@
 4. The two views differ only in the changed routines, and a task that hasn't switched sees none of the patch.
 5. Switching takes constant time, however many tasks, pages and routines there are.
 6. The supervisor's list has exactly the tasks that are holding up the update, each with its reason.
-7. A call that's refused changes nothing.
+7. A call that's refused changes nothing, and takes no memory for a size that it asked for.
 8. Only `exit` ends a task, and only the one that it names.
 9. Only an update changes the bytes of a routine that's been loaded.
+10. An address that neither `map_data` nor `load` has mapped gives a fault, and never a panic.
 
 ## Other rules
 - A routine counts as changed only if its bytes differ. A patch that changes no byte is refused.

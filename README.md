@@ -61,27 +61,29 @@ The machine can't tell when you get these wrong, and each can put new code under
 - Only `spawn` starts a task, and it starts in the view that the others are moving to. Only `exit` ends a task, and only the one that it names. That task's id stays dead.
 - `holdouts` lists exactly the tasks that have yet to switch, each with the name that it was given. Its reason is the outermost frame that held it at its latest checkpoint, or else that it hasn't reported since `begin` or `roll_back`.
 - A checkpoint never panics, allocates or frees.
+- The switch takes constant time, with no loop at all. The check before it takes at most 65 steps for each frame, on any machine, and a task that needn't switch skips it. A step is about one pass of a loop.
 
 **Data**
 - A write succeeds exactly when the task is alive and the whole range is data. It's then in both views at once, and changes no other byte. No other call changes or unmaps data.
 - A read succeeds exactly when the task is alive and the whole range is mapped, and gives what the task's view holds. That goes for the forms for one number too, and `inspect` does the same for a view.
-- `map_data` accepts exactly the whole, unmapped pages inside the machine, and fills them with zeros.
+- No address makes a read, a write or `inspect` panic. A fault names the first address that couldn't be reached, says truly whether that's unmapped or code, and leaves a reader's buffer alone.
+- `map_data` accepts exactly the whole, unmapped pages inside the machine, and fills them with zeros. Only it and `load` map a page, nothing unmaps one, and a machine keeps its size.
 
 **Code**
-- `load` accepts a routine exactly when there's no update, its name is new, and its room is at least a byte, inside the machine, and clear of data and other routines. It puts the code in both views, and changes no other routine.
+- `load` accepts a routine exactly when there's no update, its name is new, and its room is at least a byte, inside the machine, and clear of data and other routines. It puts the code in both views, and changes no other routine. It maps only the pages that the room touches, and the rest of a new page is zeros.
 - `begin` accepts a patch exactly when there's no update, each change names a different routine and fits its room, and some byte would change. The patched view then has the patch's code, the views differ only in the routines that it names, and every task still sees what it did. A page is only copied if the views differ in it.
 - Neither view's code changes between `begin` and `finish`. Old code is given up only by `finish`, only after `confirm`, and only when no task is left in it.
 - After `finish`, both views have the patch if it was confirmed, and the old code if it was rolled back, whether or not there are tasks. No byte that a task sees has changed. The page table has no second copy of any page, and the result is how many it had.
 
-A call that's refused leaves the machine as it was.
+A call that's refused leaves the machine as it was. A refused `load` or `map_data` takes no memory for the size that it asked for.
 
-**Where the proofs stop.** They go by the stack that a task reports, and are about one call at a time. The rules that say "only" or "no other call" cover each public method of `Machine`, including any that's added later. Outside `checkpoint`, they're about calls that don't panic: indexes, sums and requirements that aren't proved safe are checked at run time. Running out of memory isn't covered.
+**Where the proofs stop.** They go by the stack that a task reports, and are about one call at a time. The rules that say "only" or "no other call" cover each public method of `Machine`, including any that's added later. Outside `checkpoint`, reads and writes, they're about calls that don't panic: indexes, sums and requirements that aren't proved safe are checked at run time. Running out of memory isn't covered. The limits on steps and memory are proved of Stet's model of costs, and not of a clock. That model charges 64 steps for any binary search, so it doesn't show that a search stays within one page.
 
 ## What's only tested
-- **That a switch takes constant time.** test/constant_time.sh counts the work of the first switch, the last and those between, and of held and settled checkpoints. It fails if any does more on a machine with 40 times the tasks, routines and pages. That machine has one routine on each page.
+- **That a checkpoint's work doesn't grow at all with the machine,** within its proved limit. test/constant_time.sh counts the work of the first switch, the last and those between, and of held and settled checkpoints. It fails if any does more on a machine with 40 times the tasks, routines and pages. That machine has one routine on each page.
 - **That freed pages are really given back.** tests/finishing.tests measures all that a machine holds, and test/freeing.sh watches a process's peak memory through 80 updates of 8 MB.
 - **Sharing between threads,** in a simulation of four cores.
-- Which error a refused call gives, which address a fault names, the wording of messages, and the count that `pages_in_use` returns.
+- Which error a refused call gives, apart from a read's or a write's, the wording of messages, and the count that `pages_in_use` returns.
 
 tests/model.tests also compares a machine with a plain model through long runs of updates.
 
@@ -96,3 +98,5 @@ A switch sets one field and lowers one count. The check before it looks up each 
 | `read_u32` | 3 ns | 3 ns |
 
 `begin` and `finish` take time in proportion to the patched routines and pages, and `holdouts` to the most tasks that there have been at once. `begin` also clears up to one bit for each routine in the machine.
+
+The page table takes 24 bytes for each page, mapped or not, which is 24 MB for a machine of 4 GB. The index of routines takes as much again for each page up to the last one with code.
