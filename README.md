@@ -75,13 +75,14 @@ The machine can't tell when you get these wrong, and each can put new code under
 - Neither view's code changes between `begin` and `finish`. Old code is given up only by `finish`, only after `confirm`, and only when no task is left in it.
 - After `finish`, both views have the patch if it was confirmed, and the old code if it was rolled back, whether or not there are tasks. No byte that a task sees has changed. The page table has no second copy of any page, and the result is how many it had.
 
-A call that's refused leaves the machine as it was. A refused `load` or `map_data` takes no memory for the size that it asked for.
+A call that's refused leaves the machine as it was.
 
-**Where the proofs stop.** They go by the stack that a task reports, and are about one call at a time. The rules that say "only" or "no other call" cover each public method of `Machine`, including any that's added later. Outside `checkpoint`, reads and writes, they're about calls that don't panic: indexes, sums and requirements that aren't proved safe are checked at run time. Running out of memory isn't covered. The limits on steps and memory are proved of Stet's model of costs, and not of a clock. That model charges 64 steps for any binary search, so it doesn't show that a search stays within one page.
+**Where the proofs stop.** They go by the stack that a task reports, and are about one call at a time. The rules that say "only" or "no other call" cover each public method of `Machine`, including any that's added later. Outside `checkpoint`, reads and writes, they're about calls that don't panic: indexes, sums and requirements that aren't proved safe are checked at run time. Running out of memory isn't covered. The limits on steps are proved of Stet's model of costs, and not of a clock. That model charges 64 steps for any binary search, so it doesn't show that a search stays within one page.
 
 ## What's only tested
 - **That a checkpoint's work doesn't grow at all with the machine,** within its proved limit. test/constant_time.sh counts the work of the first switch, the last and those between, and of held and settled checkpoints. It fails if any does more on a machine with 40 times the tasks, routines and pages. That machine has one routine on each page.
 - **That freed pages are really given back.** tests/finishing.tests measures all that a machine holds, and test/freeing.sh watches a process's peak memory through 80 updates of 8 MB.
+- **That a refused `load` or `map_data` takes no memory for the size that it asked for.** tests/refusals.tests draws huge ranges, under a limit on memory.
 - **Sharing between threads,** in a simulation of four cores.
 - Which error a refused call gives, apart from a read's or a write's, the wording of messages, and the count that `pages_in_use` returns.
 

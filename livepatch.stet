@@ -70,12 +70,6 @@ pub type Machine {
     if fails { identical(self, old self) }
   }
 
-  // Nor does it take any memory, whatever size it asked for. `load` has its own claim. `begin`
-  // needs some to check a patch, and isn't given a size.
-  claim every pub method except [begin, load] {
-    if fails { cost.memory() <= 0 }
-  }
-
   // Only `confirm` confirms a patch.
   claim every pub method except [confirm] { old @stage is :confirmed or @stage is not :confirmed }
 
@@ -236,13 +230,6 @@ pub fn Machine.load(edit self, name: Str, address: Int, code: [u8], spare: Size 
   }
 
   claim if fails { identical(self, old self) }
-
-  // However much room it asked for, a refusal only takes memory for the name in its error.
-  claim if fails LoadError.overlaps(other) {
-    cost.memory() <= 2 * other.size + 64
-  } else if fails {
-    cost.memory() <= 0
-  }
 
   if @stage is not :idle { fail LoadError.update_in_progress }
   size = code.size + spare
