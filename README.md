@@ -61,7 +61,6 @@ The machine can't tell when you get these wrong, and each can put new code under
 - Only `spawn` starts a task, and it starts in the view that the others are moving to. Only `exit` ends a task, and only the one that it names. That task's id stays dead.
 - `holdouts` lists exactly the tasks that have yet to switch, each with the name that it was given. Its reason is the outermost frame that held it at its latest checkpoint, or else that it hasn't reported since `begin` or `roll_back`.
 - A checkpoint never panics, allocates or frees.
-- The switch takes constant time, with no loop at all. The check before it takes at most 65 steps for each frame, on any machine, and a task that needn't switch skips it. A step is about one pass of a loop.
 
 **Data**
 - A write succeeds exactly when the task is alive and the whole range is data. It's then in both views at once, and changes no other byte. No other call changes or unmaps data.
@@ -77,10 +76,10 @@ The machine can't tell when you get these wrong, and each can put new code under
 
 A call that's refused leaves the machine as it was.
 
-**Where the proofs stop.** They go by the stack that a task reports, and are about one call at a time. The rules that say "only" or "no other call" cover each public method of `Machine`, including any that's added later. Outside `checkpoint`, reads and writes, they're about calls that don't panic: indexes, sums and requirements that aren't proved safe are checked at run time. Running out of memory isn't covered. The limits on steps are proved of Stet's model of costs, and not of a clock. That model charges 64 steps for any binary search, so it doesn't show that a search stays within one page.
+**Where the proofs stop.** They go by the stack that a task reports, and are about one call at a time. The rules that say "only" or "no other call" cover each public method of `Machine`, including any that's added later. Outside `checkpoint`, reads and writes, they're about calls that don't panic: indexes, sums and requirements that aren't proved safe are checked at run time. Running out of memory isn't covered.
 
 ## What's only tested
-- **That a checkpoint's work doesn't grow at all with the machine,** within its proved limit. test/constant_time.sh counts the work of the first switch, the last and those between, and of held and settled checkpoints. It fails if any does more on a machine with 40 times the tasks, routines and pages. That machine has one routine on each page.
+- **That a switch takes constant time.** test/constant_time.sh counts the work of an update's first checkpoint, of its first and last switches and those between, and of held and settled checkpoints. It fails if any does more on a machine with 40 times the tasks, routines and pages. It also fails if a frame costs more in a deeper stack, or over twice as much on a page of 4,096 routines as on one of 64.
 - **That freed pages are really given back.** tests/finishing.tests measures all that a machine holds, and test/freeing.sh watches a process's peak memory through 80 updates of 8 MB.
 - **That a refused `load` or `map_data` takes no memory for the size that it asked for.** tests/refusals.tests draws huge ranges, under a limit on memory.
 - **Sharing between threads,** in a simulation of four cores.

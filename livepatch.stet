@@ -5,7 +5,6 @@ pub module
 part update, terms
 
 import bitset { BitSet }
-import cost
 import ./memory { Memory }
 import ./roster { Blocker, Roster, Side }
 import ./routines { Routine, Routines }

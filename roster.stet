@@ -3,8 +3,6 @@
 // Each task is on one of two sides, and one side is the target. Starting an update or reversing it
 // only changes which side that is, so neither has to visit the tasks.
 
-import cost
-
 // Refers to one task. Once that has exited, the id never refers to another.
 pub type TaskId { index: Size, generation: Size }
 
@@ -129,7 +127,6 @@ pub fn Roster.cross(edit self, id: TaskId) {
   require @side(id) == @target.other()
   claim @side(id) == @target and @target == old @target
   claim every other: TaskId { other == id or @side(other) == (old self).side(other) }
-  claim cost.steps() <= 0
 
   if edit @slots[id.index].task is some(task) { task.side = @target }
   @behind -= 1

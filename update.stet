@@ -159,11 +159,6 @@ pub fn Machine.checkpoint(edit self, task: TaskId, pc: Int, return_addresses: [I
     }
   }
 
-  // The work is limited by the stack's depth, and by nothing in the machine. 64 steps is what the
-  // prover charges for a binary search of any list.
-  claim cost.steps() <= 65 * (return_addresses.size + 1)
-  claim if succeeds and result is :settled { cost.steps() <= 0 }
-
   claim never panics
   claim never allocates
   claim never frees
@@ -199,11 +194,7 @@ inline fn Machine.is_safe(self, routine: Size?) -> Bool {
 }
 
 // How many tasks have yet to switch. Unlike `holdouts`, it takes constant time.
-pub fn Machine.holdout_count(self) -> Size {
-  claim cost.steps() <= 0
-
-  @tasks.behind
-}
+pub fn Machine.holdout_count(self) -> Size { @tasks.behind }
 
 // Why a task hasn't switched, as of its latest checkpoint. An address is as the task reported it.
 pub type Reason =

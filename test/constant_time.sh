@@ -6,20 +6,24 @@ set -e
 small=100
 large=4000
 
-# Prints the work of an update up to the end of a phase. It fails unless that ran to its end.
-work_until() {
-  report=$(stet eval tests/constant_time.tests --cost "run_until(:$1, :$2, $3)")
+# Prints the work of a call. It fails unless that ran to its end.
+work_of() {
+  report=$(stet eval tests/constant_time.tests --cost "$1")
   case $report in
     *") => ok"*) echo "$report" | sed -n 's/.*cost: \([0-9]*\) units of work.*/\1/p' | grep . ;;
     *) echo "$report" >&2; return 1 ;;
   esac
 }
 
+# Prints the work of an update up to the end of a phase.
+work_until() { work_of "run_until(:$1, :$2, $3)"; }
+
 # Prints how many checkpoints a phase has, on a machine of some size.
 checkpoints_in() {
   case $1 in
-    switch_first | switch_last) echo 1 ;;
-    switch_middle) echo $(($2 - 2)) ;;
+    switch_first | hold_first | switch_held | switch_last) echo 1 ;;
+    hold_rest) echo $(($2 - 2)) ;;
+    switch_middle) echo $(($2 - 3)) ;;
     *) echo "$2" ;;
   esac
 }
@@ -27,7 +31,7 @@ checkpoints_in() {
 for stage in trial confirmed rolling_back; do
   small_before=$(work_until prepare $stage $small)
   large_before=$(work_until prepare $stage $large)
-  for phase in hold_all switch_first switch_middle switch_last settle_all; do
+  for phase in switch_first hold_first hold_rest switch_held switch_middle switch_last settle_all; do
     small_after=$(work_until $phase $stage $small)
     large_after=$(work_until $phase $stage $large)
     small_each=$(((small_after - small_before) / $(checkpoints_in $phase $small)))
@@ -39,3 +43,19 @@ for stage in trial confirmed rolling_back; do
     large_before=$large_after
   done
 done
+
+# Prints the work of one switch, given the routines on the page and the frames on the stack.
+work_of_switch() {
+  without=$(work_of "switch_in_crowd($1, $2, false)")
+  with=$(work_of "switch_in_crowd($1, $2, true)")
+  echo $((with - without))
+}
+
+# A binary search of 4,096 routines takes twice as long as one of 64.
+plain=$(work_of_switch 64 30)
+crowded=$(work_of_switch 4096 30)
+deep=$(work_of_switch 64 3000)
+echo "a switch: $plain units, $crowded with 64 times the routines, $deep with 100 times the frames"
+if [ $plain -le 0 ]; then echo "No work was counted."; exit 1; fi
+if [ $crowded -gt $((2 * plain)) ]; then echo "A full page is searched too slowly."; exit 1; fi
+if [ $deep -gt $((100 * plain)) ]; then echo "A frame costs more in a deeper stack."; exit 1; fi

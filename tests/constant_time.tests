@@ -2,7 +2,15 @@
 import livepatch { Change, Machine, Outcome, Stage, TaskId, page_size }
 
 // The parts of the update, in order.
-type Phase = prepare | hold_all | switch_first | switch_middle | switch_last | settle_all
+type Phase =
+  | prepare
+  | switch_first  // It's the update's first checkpoint, of a task that was never held.
+  | hold_first
+  | hold_rest
+  | switch_held
+  | switch_middle
+  | switch_last
+  | settle_all
 
 fn Machine.check_in(edit self, tasks: [TaskId], pc: Int, returns: [Int], expected: Outcome) {
   for task in tasks { expect @checkpoint(task, pc, returns) == expected }
@@ -35,9 +43,11 @@ fn run_until(last: Phase, stage: Stage, size: Size) {
   for phase in Phase.all[..=Int(last)] {
     match phase {
       :prepare => {}
-      :hold_all => machine.check_in(tasks, changed, returns, :held)
       :switch_first => machine.check_in(tasks[..1], safe, returns, :switched)
-      :switch_middle => machine.check_in(tasks[1..size - 1], safe, returns, :switched)
+      :hold_first => machine.check_in(tasks[1..2], changed, returns, :held)
+      :hold_rest => machine.check_in(tasks[2..], changed, returns, :held)
+      :switch_held => machine.check_in(tasks[1..2], safe, returns, :switched)
+      :switch_middle => machine.check_in(tasks[2..size - 1], safe, returns, :switched)
       :switch_last => machine.check_in(tasks[size - 1..], safe, returns, :switched)
       :settle_all => machine.check_in(tasks, changed, returns, :settled)
     }
@@ -46,4 +56,20 @@ fn run_until(last: Phase, stage: Stage, size: Size) {
 
 test "each phase has the outcomes that it's named for" {
   run_until(:settle_all, each(Stage.trial, :confirmed, :rolling_back), 8)
+}
+
+// Puts `crowd` routines on one page, and switches one task if `reports`. Its stack has `depth`
+// frames, which take turns in the first, the middle and the last of those routines.
+fn switch_in_crowd(crowd: Size, depth: Size, reports: Bool) {
+  var machine = Machine.new(2 * page_size)
+  for n in 0..crowd { machine.load("r{n}", n, [1]) }
+  machine.load("changed", page_size, [1])
+  task = machine.spawn("arm")
+  machine.begin([Change { routine: "changed", code: [2] }])
+  returns = List.filled_by(depth - 1, n => n % 3 * (crowd - 1) / 2 + 1)
+  if reports { machine.check_in([task], 0, returns, :switched) }
+}
+
+test "a task switches with a deep stack, on a page that's full of routines" {
+  switch_in_crowd(page_size, 3000, true)
 }
