@@ -5,7 +5,7 @@ pub module
 part update, terms
 
 import bitset { BitSet }
-import ./memory { Memory }
+import ./memory { Access, Memory }
 import ./roster { Blocker, Roster, Side }
 import ./routines { Routine, Routines }
 
@@ -172,7 +172,7 @@ pub fn Machine.map_data(edit self, address: Int, size: Int) fails MapError {
     == (was.memory.has_room(address, size)
       and address % page_size == 0
       and size % page_size == 0
-      and every at in address..address + size { was.byte(:base, at) is none })
+      and every at in address..address + size { was.memory.is_free(at) })
   claim if succeeds {
     every view: View, at: Int {
       if address <= at < address + size {
@@ -288,7 +288,7 @@ pub inline fn Machine.read(self, task: TaskId, address: Int, edit into: [u8])
     fails Fault | NoSuchTask {
   claim succeeds == @can_read(task, address, into.size)
   claim if succeeds { @sees(task, address, into) } else { into == old into }
-  claim if fails Fault(fault) { @memory.is_first_fault(fault, :reading, address) }
+  claim if fails Fault(fault) { @meets_fault(task, fault, :reading, address) }
   claim if fails NoSuchTask(_) { not @is_alive(task) }
   claim never panics
 
@@ -301,12 +301,12 @@ pub inline fn Machine.write(edit self, task: TaskId, address: Int, bytes: [u8])
   claim succeeds == (old self).can_write(task, address, bytes.size)
   claim if succeeds { @memory.is_after_write(old @memory, address, bytes) }
   claim if fails { identical(self, old self) }
-  claim if fails Fault(fault) { @memory.is_first_fault(fault, :writing, address) }
+  claim if fails Fault(fault) { @meets_fault(task, fault, :writing, address) }
   claim if fails NoSuchTask(_) { not @is_alive(task) }
   claim never panics
 
-  if @view(task) is none { fail NoSuchTask {} }
-  @memory.write(address, bytes)
+  view = @view(task) else fail NoSuchTask {}
+  @memory.write(view, address, bytes)
 }
 
 // Reads through a view without being a task, as a supervisor or a debugger does.
@@ -318,7 +318,7 @@ pub fn Machine.inspect(self, view: View, address: Int, edit into: [u8]) fails Fa
     into == old into
   }
 
-  claim if fails Fault(fault) { @memory.is_first_fault(fault, :reading, address) }
+  claim if fails Fault(fault) { @memory.is_first_fault(fault, view, :reading, address) }
   claim never panics
 
   @memory.read(view, address, edit into)
@@ -329,7 +329,7 @@ pub fn Machine.inspect(self, view: View, address: Int, edit into: [u8]) fails Fa
 pub fn Machine.read_u8(self, task: TaskId, address: Int) -> u8 fails Fault | NoSuchTask {
   claim succeeds == @can_read(task, address, 1)
   claim if succeeds { @sees(task, address, [result]) }
-  claim if fails Fault(fault) { @memory.is_first_fault(fault, :reading, address) }
+  claim if fails Fault(fault) { @meets_fault(task, fault, :reading, address) }
   claim if fails NoSuchTask(_) { not @is_alive(task) }
   claim never panics
 
@@ -341,7 +341,7 @@ pub fn Machine.read_u8(self, task: TaskId, address: Int) -> u8 fails Fault | NoS
 pub fn Machine.read_u32(self, task: TaskId, address: Int) -> u32 fails Fault | NoSuchTask {
   claim succeeds == @can_read(task, address, 4)
   claim if succeeds { @sees(task, address, result.le_bytes()) }
-  claim if fails Fault(fault) { @memory.is_first_fault(fault, :reading, address) }
+  claim if fails Fault(fault) { @meets_fault(task, fault, :reading, address) }
   claim if fails NoSuchTask(_) { not @is_alive(task) }
   claim never panics
 
@@ -353,7 +353,7 @@ pub fn Machine.read_u32(self, task: TaskId, address: Int) -> u32 fails Fault | N
 pub fn Machine.read_u64(self, task: TaskId, address: Int) -> u64 fails Fault | NoSuchTask {
   claim succeeds == @can_read(task, address, 8)
   claim if succeeds { @sees(task, address, result.le_bytes()) }
-  claim if fails Fault(fault) { @memory.is_first_fault(fault, :reading, address) }
+  claim if fails Fault(fault) { @meets_fault(task, fault, :reading, address) }
   claim if fails NoSuchTask(_) { not @is_alive(task) }
   claim never panics
 
@@ -365,7 +365,7 @@ pub fn Machine.read_u64(self, task: TaskId, address: Int) -> u64 fails Fault | N
 pub fn Machine.write_u8(edit self, task: TaskId, address: Int, value: u8) fails Fault | NoSuchTask {
   claim succeeds == (old self).can_write(task, address, 1)
   claim if succeeds { @memory.is_after_write(old @memory, address, [value]) }
-  claim if fails Fault(fault) { @memory.is_first_fault(fault, :writing, address) }
+  claim if fails Fault(fault) { @meets_fault(task, fault, :writing, address) }
   claim if fails NoSuchTask(_) { not @is_alive(task) }
   claim never panics
 
@@ -379,7 +379,7 @@ pub fn Machine.write_u32(edit self, task: TaskId, address: Int, value: u32)
     @memory.is_after_write(old @memory, address, value.le_bytes())
   }
 
-  claim if fails Fault(fault) { @memory.is_first_fault(fault, :writing, address) }
+  claim if fails Fault(fault) { @meets_fault(task, fault, :writing, address) }
   claim if fails NoSuchTask(_) { not @is_alive(task) }
   claim never panics
 
@@ -393,7 +393,7 @@ pub fn Machine.write_u64(edit self, task: TaskId, address: Int, value: u64)
     @memory.is_after_write(old @memory, address, value.le_bytes())
   }
 
-  claim if fails Fault(fault) { @memory.is_first_fault(fault, :writing, address) }
+  claim if fails Fault(fault) { @meets_fault(task, fault, :writing, address) }
   claim if fails NoSuchTask(_) { not @is_alive(task) }
   claim never panics
 

@@ -1,7 +1,8 @@
 // Simulated memory, as one table of pages that's seen through two views.
 //
-// Only a code page that a patch has changed has a frame for each view. Every other page has a
-// single frame, so there's no second copy of any data to keep in step.
+// Only a code page that a patch has changed has a frame for each view, or for just one of them.
+// Every other page has a frame that they share, so there's no second copy of any data to keep in
+// step.
 
 pub const page_size = 4096
 
@@ -33,16 +34,23 @@ MapError is Shown {
 }
 
 type Frame = Box<[u8; page_size]>
-type Page = unmapped | data(Frame) | code(Frame) | forked(Frame, Frame)  // base, patched
 
-// `forks` has the numbers of the forked pages, so that ending an update doesn't walk the table.
-pub type Memory { pages: List<Page>, forks: List<Size> = [] }
-  claim every number in @forks { number < @pages.size and @pages[number] is :forked(_, _) }
+type Page =
+  | unmapped
+  | data(Frame)
+  | code(Frame)
+  | forked(Frame, Frame)  // base, patched
+  | only(View, Frame)     // Code that the other view doesn't map.
+
+fn Page.is_split(self) -> Bool { self is :forked(_, _) | :only(_, _) }
+
+// `splits` has the numbers of the pages that the views don't share, so that ending an update
+// doesn't walk the table.
+pub type Memory { pages: List<Page>, splits: List<Size> = [] }
+  claim every number in @splits { number < @pages.size and @pages[number].is_split() }
   claim every number, page in @pages {
-    if page is :forked(_, _) { @forks.has(number) }
+    if page.is_split() { @splits.has(number) }
   }
-
-  claim @forks.size == @pages.count(page => page is :forked(_, _))
 
   // Only `map_data` changes which addresses are data.
   claim every pub method except [map_data] {
@@ -57,6 +65,7 @@ pub spec fn Memory.byte(self, view: View, address: Int) -> u8? {
     :data(frame) | :code(frame) => frame.value[address % page_size]
     :forked(base, patched) =>
       (if view is :base { base } else { patched }).value[address % page_size]
+    :only(owner, frame) => if view == owner { frame.value[address % page_size] } else { none }
   }
 }
 
@@ -64,13 +73,22 @@ pub spec fn Memory.is_data(self, address: Int) -> Bool {
   0 <= address < @pages.size * page_size and @pages[address / page_size] is :data(_)
 }
 
+// Whether neither view maps an address.
+pub spec fn Memory.is_free(self, address: Int) -> Bool {
+  @byte(:base, address) is none and @byte(:patched, address) is none
+}
+
 pub spec fn Memory.page_count(self) -> Int { @pages.size }
 
 // What a view would have at `at`, if each unmapped page that `start..end` touches became zeros.
 pub spec fn Memory.byte_once_mapped(self, start: Int, end: Int, view: View, at: Int) -> u8? {
+  if touches_page_of(start, end, at) and @byte(view, at) is none { 0 } else { @byte(view, at) }
+}
+
+// Whether `start..end` has an address on the same page as `at`.
+pub spec fn touches_page_of(start: Int, end: Int, at: Int) -> Bool {
   first = at - at.floor_mod(page_size)
-  is_touched = max(start, first) < min(end, first + page_size)
-  if is_touched and @byte(view, at) is none { 0 } else { @byte(view, at) }
+  max(start, first) < min(end, first + page_size)
 }
 
 // Whether a range has at least one address, and is all inside the memory.
@@ -84,9 +102,18 @@ pub spec fn Memory.views_agree(self, address: Int) -> Bool {
 
 // Whether every page that has two frames needs them, because the views differ somewhere in it.
 pub spec fn Memory.copies_only_changes(self) -> Bool {
-  every number in @forks {
+  every number in @splits {
     any address in number * page_size..(number + 1) * page_size { not @views_agree(address) }
   }
+}
+
+// How many pages' worth of bytes the page table holds.
+pub spec fn Memory.frame_count(self) -> Int {
+  @pages.sum(page => match page {
+    :unmapped => 0
+    :data(_) | :code(_) | :only(_, _) => 1
+    :forked(_, _) => 2
+  })
 }
 
 // How many pages have a frame for each view.
@@ -121,7 +148,7 @@ pub fn Memory.map_data(edit self, address: Int, size: Int) fails MapError {
     == ((old self).has_room(address, size)
       and address % page_size == 0
       and size % page_size == 0
-      and every at in address..address + size { (old self).byte(:base, at) is none })
+      and every at in address..address + size { (old self).is_free(at) })
   claim if succeeds {
     every view: View, at: Int {
       if address <= at < address + size {
@@ -141,7 +168,7 @@ pub fn Memory.map_data(edit self, address: Int, size: Int) fails MapError {
   first = address / page_size
   end = first + size / page_size
   for number in first..end {
-    prove (@pages[number] is :unmapped) == (@byte(:base, number * page_size) is none)
+    prove (@pages[number] is :unmapped) == @is_free(number * page_size)
     if @pages[number] is not :unmapped { fail :already_mapped(number * page_size) }
   }
 
@@ -204,25 +231,26 @@ pub fn Memory.load_code(edit self, address: Int, code: [u8]) {
 
     Piece { page, offset, size } = first_piece(address + done, code.size - done)
     if @pages[page] is :unmapped { @pages[page] = :code(zeroed_frame()) }
-    :code(frame) = edit @pages[page] else panic("the page isn't data, and none is forked")
+    :code(frame) = edit @pages[page] else panic("the page isn't data, and none is split")
     frame.value[offset..offset + size].copy_from(code[done..done + size])
     done += size
   }
 }
 
-pub fn Memory.has_patch(self) -> Bool { not @forks.is_empty() }
+pub fn Memory.has_patch(self) -> Bool { not @splits.is_empty() }
 
 // Puts code in the patched view alone, and returns whether it differs from what was there. A page
-// is only copied if one of its bytes changes.
+// that the view lacks is mapped, and one that it shares is only copied if one of its bytes changes.
 pub fn Memory.patch_code(edit self, address: Int, code: [u8]) -> Bool {
-  require @is_code(address, code.size)
+  proved require @has_room(address, code.size)
+  proved require every at in address..address + code.size { not @is_data(at) }
   claim every at: Int { @byte(:base, at) == (old self).byte(:base, at) }
   claim every at: Int {
     @byte(:patched, at)
       == if address <= at < address + code.size {
         code[at - address]
       } else {
-        (old self).byte(:patched, at)
+        (old self).byte_once_mapped(address, address + code.size, :patched, at)
       }
   }
 
@@ -239,11 +267,12 @@ pub fn Memory.patch_code(edit self, address: Int, code: [u8]) -> Bool {
   var done = 0, differs = false
   while done < code.size {
     Piece { page, offset, size } = first_piece(address + done, code.size - done)
-    present = @frame(:patched, address + done) else panic("only code is patched")
-    if present.value[offset..offset + size] != code[done..done + size] {
-      @fork(page)
-      :forked(_, frame) = edit @pages[page] else panic("only code is patched")
-      frame.value[offset..offset + size].copy_from(code[done..done + size])
+    bytes = code[done..done + size]
+    if not (@frame(:patched, address + done) is some(present)
+        and present.value[offset..offset + size] == bytes) {
+      @split(page)
+      :forked(_, frame) | :only(_, frame) = edit @pages[page] else panic("the page was just split")
+      frame.value[offset..offset + size].copy_from(bytes)
       differs = true
     }
 
@@ -253,35 +282,53 @@ pub fn Memory.patch_code(edit self, address: Int, code: [u8]) -> Bool {
   differs
 }
 
-pub fn Memory.is_code(self, address: Int, size: Size) -> Bool {
-  if address < 0 or address > @size() - size { return false }
-  pages = @pages[address / page_size..(address + size).ceil_div(page_size)]
-  pages.all(page => page is :code(_) | :forked(_, _))
+// Gives the patched view a frame of its own, with the bytes that it had there, or else zeros.
+fn Memory.split(edit self, number: Size) {
+  if not @pages[number].is_split() { @splits.push(number) }
+  @pages[number] = match replace(edit @pages[number], :unmapped) {
+    :unmapped => :only(:patched, zeroed_frame())
+    :data(_) => panic("only code is patched")
+    :code(frame) => :forked(copy frame, frame)
+    :forked(base, patched) => :forked(base, patched)
+    :only(:base, base) => :forked(base, zeroed_frame())
+    :only(:patched, patched) => :only(:patched, patched)
+  }
 }
 
-fn Memory.fork(edit self, number: Size) {
-  if @pages[number] is :forked(_, _) { return }
-  :code(frame) = replace(edit @pages[number], :unmapped) else panic("only code is patched")
-  @pages[number] = :forked(copy frame, frame)
-  @forks.push(number)
+// Takes a page of code that the views share out of the patched view.
+pub fn Memory.unmap_patched(edit self, number: Size) {
+  claim every at: Int { @byte(:base, at) == (old self).byte(:base, at) }
+  claim every at: Int {
+    @byte(:patched, at)
+      == if at.floor_div(page_size) == number { none } else { (old self).byte(:patched, at) }
+  }
+
+  :code(frame) = replace(edit @pages[number], :unmapped) else panic("the page is shared code")
+  @pages[number] = :only(:base, frame)
+  @splits.push(number)
 }
 
 // Makes both views show what `view` does, and returns how many pages that freed.
 pub fn Memory.keep_only(edit self, view: View) -> Size {
   claim not @has_patch()
-  claim result == (old self).copied_pages() and @copied_pages() == 0
+  claim result == (old self).frame_count() - @frame_count() and @copied_pages() == 0
   claim every either: View, at: Int { @byte(either, at) == (old self).byte(view, at) }
 
-  for number in @forks {
+  var freed: Size = 0
+  for number in @splits {
     invariant every at: Int { @byte(view, at) == (old self).byte(view, at) }
 
-    :forked(base, patched) =
-      replace(edit @pages[number], :unmapped) else panic("`forks` has each forked page once")
-    @pages[number] = :code(if view is :base { base } else { patched })
+    match replace(edit @pages[number], :unmapped) {
+      :forked(base, patched) => {
+        @pages[number] = :code(if view is :base { base } else { patched })
+        freed += 1
+      }
+      :only(owner, frame) => if owner == view { @pages[number] = :code(frame) } else { freed += 1 }
+      else => panic("`splits` has each split page once")
+    }
   }
 
-  freed = @forks.size
-  @forks.clear()
+  @splits.clear()
   freed
 }
 
@@ -294,7 +341,7 @@ pub inline fn Memory.read(self, view: View, address: Int, edit into: [u8]) fails
   }
 
   claim if fails { into == old into }
-  claim if fails Fault(fault) { @is_first_fault(fault, :reading, address) }
+  claim if fails Fault(fault) { @is_first_fault(fault, view, :reading, address) }
 
   offset = address & (page_size - 1)
   if offset + into.size <= page_size and @frame(view, address) is some(frame) {
@@ -311,9 +358,9 @@ fn Memory.read_pages(self, view: View, address: Int, edit into: [u8]) fails Faul
   }
 
   claim if fails { into == old into }
-  claim if fails Fault(fault) { @is_first_fault(fault, :reading, address) }
+  claim if fails Fault(fault) { @is_first_fault(fault, view, :reading, address) }
 
-  @check_access(:reading, address, into.size)
+  @check_access(view, :reading, address, into.size)
   var done = 0
   while done < into.size {
     Piece { offset, size, .. } = first_piece(address + done, into.size - done)
@@ -325,7 +372,7 @@ fn Memory.read_pages(self, view: View, address: Int, edit into: [u8]) fails Faul
 
 // Whether both views have `bytes` at `address`, and are otherwise as they were.
 pub spec fn Memory.is_after_write(self, before: Memory, address: Int, bytes: [u8]) -> Bool {
-  @forks == before.forks and every view: View, at: Int {
+  @splits == before.splits and every view: View, at: Int {
     @byte(view, at)
       == if address <= at < address + bytes.size {
         bytes[at - address]
@@ -335,12 +382,12 @@ pub spec fn Memory.is_after_write(self, before: Memory, address: Int, bytes: [u8
   }
 }
 
-// Writes all of the bytes, or after a fault none of them. It takes no view, since only data can be
-// written, and both views have the same frames for that.
-pub inline fn Memory.write(edit self, address: Int, bytes: [u8]) fails Fault {
+// Writes all of the bytes, or after a fault none of them. The view only decides which fault that
+// is, since only data can be written, and both views have the same frames for that.
+pub inline fn Memory.write(edit self, view: View, address: Int, bytes: [u8]) fails Fault {
   claim succeeds == every at in address..address + bytes.size { (old self).is_data(at) }
   claim if succeeds { @is_after_write(old self, address, bytes) } else { identical(self, old self) }
-  claim if fails Fault(fault) { @is_first_fault(fault, :writing, address) }
+  claim if fails Fault(fault) { @is_first_fault(fault, view, :writing, address) }
 
   offset = address & (page_size - 1)
   if offset + bytes.size <= page_size and 0 <= address < @size() {
@@ -350,15 +397,15 @@ pub inline fn Memory.write(edit self, address: Int, bytes: [u8]) fails Fault {
     }
   }
 
-  @write_pages(address, bytes)
+  @write_pages(view, address, bytes)
 }
 
-fn Memory.write_pages(edit self, address: Int, bytes: [u8]) fails Fault {
+fn Memory.write_pages(edit self, view: View, address: Int, bytes: [u8]) fails Fault {
   claim succeeds == every at in address..address + bytes.size { (old self).is_data(at) }
   claim if succeeds { @is_after_write(old self, address, bytes) } else { identical(self, old self) }
-  claim if fails Fault(fault) { @is_first_fault(fault, :writing, address) }
+  claim if fails Fault(fault) { @is_first_fault(fault, view, :writing, address) }
 
-  @check_access(:writing, address, bytes.size)
+  @check_access(view, :writing, address, bytes.size)
   var done = 0
   while done < bytes.size {
     Piece { page, offset, size } = first_piece(address + done, bytes.size - done)
@@ -374,32 +421,39 @@ inline fn Memory.frame(self, view: View, address: Int) -> read Frame? {
     :unmapped => none
     :data(frame) | :code(frame) => frame
     :forked(base, patched) => if view is :base { base } else { patched }
+    :only(owner, frame) => if view == owner { frame } else { none }
   }
 }
 
 pub type Access = reading | writing
 
-spec fn Memory.allows(self, access: Access, address: Int) -> Bool {
-  if access is :writing { @is_data(address) } else { @byte(:base, address) is not none }
+spec fn Memory.allows(self, view: View, access: Access, address: Int) -> Bool {
+  if access is :writing { @is_data(address) } else { @byte(view, address) is not none }
 }
 
 // Whether a fault is true of its address, and that's the first from `start` on that's out of reach.
-pub spec fn Memory.is_first_fault(self, fault: Fault, access: Access, start: Int) -> Bool {
+pub spec fn Memory.is_first_fault(
+  self,
+  fault: Fault,
+  view: View,
+  access: Access,
+  start: Int,
+) -> Bool {
   :unmapped(at) | :read_only(at) = fault
   start <= at
-    and not @allows(access, at)
-    and (fault is :unmapped(_)) == (@byte(:base, at) is none)
-    and every earlier in start..at { @allows(access, earlier) }
+    and not @allows(view, access, at)
+    and (fault is :unmapped(_)) == (@byte(view, at) is none)
+    and every earlier in start..at { @allows(view, access, earlier) }
 }
 
-fn Memory.check_access(self, access: Access, address: Int, size: Size) fails Fault {
-  claim succeeds == every at in address..address + size { @allows(access, at) }
-  claim if fails Fault(fault) { @is_first_fault(fault, access, address) }
+fn Memory.check_access(self, view: View, access: Access, address: Int, size: Size) fails Fault {
+  claim succeeds == every at in address..address + size { @allows(view, access, at) }
+  claim if fails Fault(fault) { @is_first_fault(fault, view, access, address) }
 
   var done = 0
   while done < size {
     at = address + done
-    if not 0 <= at < @size() or @pages[at / page_size] is :unmapped { fail :unmapped(at) }
+    if @frame(view, at) is none { fail :unmapped(at) }
     if access is :writing and @pages[at / page_size] is not :data(_) { fail :read_only(at) }
     done += page_size - at % page_size
   }
@@ -407,9 +461,11 @@ fn Memory.check_access(self, access: Access, address: Int, size: Size) fails Fau
 
 // How many pages' worth of bytes are allocated. It walks the page table.
 pub fn Memory.pages_in_use(self) -> Int {
+  claim result == @frame_count()
+
   @pages.sum(page => match page {
     :unmapped => 0
-    :data(_) | :code(_) => 1
+    :data(_) | :code(_) | :only(_, _) => 1
     :forked(_, _) => 2
   })
 }

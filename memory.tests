@@ -14,13 +14,13 @@ fn Memory.bytes(self, address: Int, size: Size, view: View = :base) -> List<u8> 
 test "what's written is read back, inside a page or across two" {
   var memory = two_data_pages()
   address = 2 * page_size + each(-5..=1)
-  memory.write(address, [1, 2, 3])
+  memory.write(:base, address, [1, 2, 3])
   expect memory.bytes(address - 1, 5) == [0, 1, 2, 3, 0]
 }
 
 test "a write that runs off the end changes nothing" {
   var memory = two_data_pages()
-  expect memory.write(3 * page_size - 2, [1, 2, 3]) fails :unmapped(12_288)
+  expect memory.write(:base, 3 * page_size - 2, [1, 2, 3]) fails :unmapped(12_288)
   expect memory.bytes(3 * page_size - 2, 2) == [0, 0]
 }
 
@@ -34,13 +34,13 @@ test "a wild address is a fault" {
   var memory = two_data_pages()
   address = each(Int.min_value(), -1, 0, page_size - 1, 4 * page_size, Int.max_value())
   expect memory.bytes(address, 8) fails :unmapped(at) and at == address
-  expect memory.write(address, [1, 2]) fails :unmapped(at) and at == address
+  expect memory.write(:base, address, [1, 2]) fails :unmapped(at) and at == address
 }
 
 test "an access of no bytes never faults" {
   var memory = two_data_pages()
   address = each(-1, 0, page_size, Int.max_value())
-  expect memory.bytes(address, 0) == [] and memory.write(address, []) succeeds
+  expect memory.bytes(address, 0) == [] and memory.write(:base, address, []) succeeds
 }
 
 test "a bad mapping is refused whole" {
@@ -76,7 +76,7 @@ test "code can share a page with code, but not with data" {
 test "code can't be written, patched or not" {
   var memory = code_then_data()
   if each(false, true) { _ = memory.patch_code(2 * page_size, [9]) }
-  expect memory.write(3 * page_size - 1, [5, 5]) fails :read_only(12_287)
+  expect memory.write(each(View.all), 3 * page_size - 1, [5, 5]) fails :read_only(12_287)
   expect memory.bytes(3 * page_size - 1, 2, each(View.all)) == [1, 0]
 }
 
@@ -101,4 +101,40 @@ test "keeping one view frees the other's pages" {
   (kept, byte) = each((View.base, u8(1)), (View.patched, u8(2)))
   expect memory.keep_only(kept) == 2 and memory.pages_in_use() == 4
   expect memory.bytes(page_size - 1, 2, each(View.all)) == [byte, byte]
+}
+
+// Page 0 is code in both views, page 1 in the base alone, and page 2 in the patched view alone.
+fn lopsided() -> Memory {
+  var memory = Memory.new(4 * page_size)
+  memory.load_code(page_size - 1, [1, 1])
+  memory.unmap_patched(1)
+  _ = memory.patch_code(2 * page_size + 1, [2])
+  memory
+}
+
+test "a page that one view maps faults in the other, and is held once" {
+  var memory = lopsided()
+  expect memory.pages_in_use() == 3 and memory.bytes(page_size - 1, 2, :base) == [1, 1]
+  expect memory.bytes(2 * page_size, 3, :patched) == [0, 2, 0]
+  expect memory.bytes(page_size - 1, 2, :patched) fails :unmapped(4096)
+  expect memory.bytes(2 * page_size - 1, 2, :base) fails :unmapped(8192)
+  expect memory.write(:base, page_size, [5]) fails :read_only(4096)
+  expect memory.write(:patched, page_size, [5]) fails :unmapped(4096)
+  expect memory.write(:base, 2 * page_size, [5]) fails :unmapped(8192)
+  expect memory.write(:patched, 2 * page_size, [5]) fails :read_only(8192)
+  expect memory.map_data(each(1, 2) * page_size, page_size) fails :already_mapped(_)
+}
+
+test "a page that's mapped again starts as zeros" {
+  var memory = lopsided()
+  _ = memory.patch_code(page_size + 1, [3])
+  expect memory.bytes(page_size, 2, :patched) == [0, 3] and memory.bytes(page_size, 2) == [1, 0]
+}
+
+test "keeping one view unmaps the pages that only the other had" {
+  var memory = lopsided()
+  (kept, stays, goes) = each((View.base, 1, 2), (View.patched, 2, 1))
+  expect memory.keep_only(kept) == 1 and memory.pages_in_use() == 2
+  expect memory.bytes(stays * page_size, 1, each(View.all)) succeeds
+  expect memory.map_data(goes * page_size, page_size) succeeds
 }

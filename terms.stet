@@ -26,6 +26,11 @@ pub spec fn Machine.can_write(self, task: TaskId, address: Int, size: Int) -> Bo
   @is_alive(task) and every at in address..address + size { @is_data(at) }
 }
 
+// Whether a fault is the first that a task meets from `start` on, in the view that it's in.
+spec fn Machine.meets_fault(self, task: TaskId, fault: Fault, access: Access, start: Int) -> Bool {
+  @view(task) is some(view) and @memory.is_first_fault(fault, view, access, start)
+}
+
 pub spec fn Machine.is_alive(self, task: TaskId) -> Bool { @view(task) is not none }
 
 // Unlike `not is_alive`, it's false for an id that `spawn` has yet to return.

@@ -308,7 +308,7 @@ pub fn Machine.finish(edit self) -> Size fails UpdateError {
   claim if fails { identical(self, old self) }
 
   claim if succeeds {
-    result == was.memory.copied_pages() and @memory.copied_pages() == 0
+    result == was.memory.frame_count() - @memory.frame_count() and @memory.copied_pages() == 0
   }
 
   // Both views end up as the one that was decided on, even if there's no task to see it.
