@@ -7,13 +7,14 @@ part update, terms
 import bitset { BitSet }
 import ./memory { Access, Memory }
 import ./roster { Blocker, Roster, Side }
-import ./routines { Routine, Routines }
+import ./routines { Routines }
 
 pub const page_size = memory.page_size
 
 pub type View = memory.View
 pub type Fault = memory.Fault
 pub type MapError = memory.MapError
+pub type Room = routines.Room
 pub type TaskId = roster.TaskId
 pub type NoSuchTask = roster.NoSuchTask
 
@@ -45,20 +46,19 @@ pub type Machine {
   }
 
   // Every routine is in code pages, so no task can write to it.
-  claim every routine in @routines.all {
-    every address in routine.start..routine.end {
+  claim every name: Text, address: Int {
+    if @is_in(:base, name, address) {
       @memory.byte(:base, address) is not none and not @memory.is_data(address)
     }
   }
 
   // The views differ only inside the routines in `changed`, and in every one of those.
   claim every address: Int {
-    @memory.views_agree(address)
-      or any id, routine in @routines.all { routine.has(address) and @changed.has(id) }
+    @memory.views_agree(address) or any name: Text { @is_in(:base, name, address) }
   }
 
-  claim every id, routine in @routines.all {
-    if @changed.has(id) { differs(@memory, routine) }
+  claim every name: Text {
+    if @routines.named(name) is some(id) { @changed.has(id) == @is_changed(name) }
   }
 
   // A page is only held twice if the views differ in it.
@@ -133,7 +133,9 @@ pub type Machine {
   claim every pub method { @memory.page_count() == (old @memory).page_count() }
 
   // Only `load` changes which routines there are, or where.
-  claim every pub method except [load] { @routines.all == old @routines.all }
+  claim every pub method except [load] {
+    every view: View, name: Text { @room_of(view, name) == (old self).room_of(view, name) }
+  }
 
   // Only `finish` takes old code away. `load` fills a gap in it, when there's no update.
   claim every pub method except [finish, load] {
@@ -158,7 +160,8 @@ pub type Machine {
 // whole pages. A page that isn't mapped only costs its entry in the page table.
 pub fn Machine.new(size: Size) -> Machine {
   claim result.stage is :idle and every task: TaskId { not result.is_alive(task) }
-  claim result.routines.all.is_empty() and result.memory.is_blank(size)
+  claim every view: View, name: Text { result.room_of(view, name) is none }
+  claim result.memory.is_blank(size)
 
   tasks = Roster.new()
   Machine { memory: Memory.new(size), routines: Routines.new(), base_side: tasks.target, tasks }
@@ -199,16 +202,20 @@ pub fn Machine.load(edit self, name: Str, address: Int, code: [u8], spare: Size 
     == (was.stage is :idle
       and was.memory.has_room(address, code.size + spare)
       and (every at in address..end { not was.is_data(at) })
-      and every other in was.routines.all {
-        other.name != name and (other.end <= address or end <= other.start)
+      and was.room_of(:base, name) is none
+      and every other: Text {
+        if was.room_of(:base, other) is some(room) { room.is_clear_of(address, end) }
       })
 
   claim if succeeds {
-    @routines.all.last() is some(added)
-      and @routines.all == was.routines.all + [added]
-      and added.name == name
-      and added.start == address
-      and added.end == end
+    every view: View, other: Text {
+      @room_of(view, other)
+        == if other == name {
+          Room { address, size: code.size + spare }
+        } else {
+          was.room_of(view, other)
+        }
+    }
   }
 
   claim if succeeds {
@@ -222,10 +229,8 @@ pub fn Machine.load(edit self, name: Str, address: Int, code: [u8], spare: Size 
   }
 
   // The harm that loading could do: no routine that's already there has a byte change.
-  claim every routine in was.routines.all {
-    every view: View, at: Int {
-      if routine.has(at) { @byte(view, at) == was.byte(view, at) }
-    }
+  claim every view: View, other: Text, at: Int {
+    if was.is_in(view, other, at) { @byte(view, at) == was.byte(view, at) }
   }
 
   claim if fails { identical(self, old self) }
@@ -235,7 +240,7 @@ pub fn Machine.load(edit self, name: Str, address: Int, code: [u8], spare: Size 
   @memory.check_range(address, size)
   if @routines.named(name) is not none { fail LoadError.name_taken }
   if @routines.overlapping(address, address + size) is some(id) {
-    fail LoadError.overlaps(@routines.all[id].name)
+    fail LoadError.overlaps(@routines.get(id).name)
   }
 
   @memory.check_no_data(address, size)
@@ -254,6 +259,9 @@ fn padded(code: [u8], size: Size) -> List<u8> {
   bytes.grow_to(size, 0)
   bytes
 }
+
+// Returns the address and the room that a routine has in a view, or none if it isn't there.
+pub fn Machine.room_of(self, _view: View, name: Str) -> Room? { @routines.room(name) }
 
 // How many pages are allocated, counting both copies of a patched one. It walks the page table.
 pub fn Machine.pages_in_use(self) -> Int { @memory.pages_in_use() }

@@ -1,67 +1,109 @@
-// The symbol table: which routine each code address belongs to. It's the same in both views.
+// The symbol table: which routine each code address belongs to.
 
 import ./memory { page_size }
 
 // A routine has the addresses from `start` up to, but not including, `end`.
 pub data Routine { name: Text, start: Size, end: Size }
 
+// Where a routine is, and how many bytes it has room for, counting the spare ones.
+pub data Room { address: Int, size: Int }
+
+pub spec fn Room.has(self, at: Int) -> Bool { @address <= at < @address + @size }
+
+pub spec fn Room.is_clear_of(self, start: Int, end: Int) -> Bool {
+  @address + @size <= start or end <= @address
+}
+
 // A copy of a routine's bounds, so that a search stays inside one short list.
 data Span { start: Size, end: Size, id: Size }
 
-// A routine's id is its position in `all`.
+// A routine's id is its position in `all`. Once it's removed, a later one takes that position.
 pub type Routines {
-  pub readonly all: List<Routine> = [],
+  pub readonly all: List<Routine?> = [],
+  vacant: List<Size> = [],
   by_name: Map<Text, Size> = Map(),
   // For each page, the routines that touch it, in the order of their addresses. A page has room for
   // only so many, so a lookup takes no longer in a larger program.
   by_page: List<List<Span>> = [],
 }
-  claim every routine in @all { routine.start < routine.end <= @by_page.size * page_size }
-  claim every name, id in @by_name { id < @all.size and @all[id].name == name }
-  claim every id, routine in @all { @by_name.get(routine.name) == id }
+  claim every slot in @all {
+    if slot is some(routine) { routine.start < routine.end <= @by_page.size * page_size }
+  }
+
+  claim every name, id in @by_name {
+    id < @all.size and @all[id] is some(routine) and routine.name == name
+  }
+
+  claim every id, slot in @all {
+    if slot is some(routine) { @by_name.get(routine.name) == id }
+  }
+
   claim every page, spans in @by_page { is_index_of(spans, page, @all) }
   // No two routines share an address.
   claim every i, a in @all {
-    every j, b in @all { i == j or a.end <= b.start or b.end <= a.start }
+    every j, b in @all {
+      if i != j and a is some(one) and b is some(other) { one.is_clear_of(other.start, other.end) }
+    }
   }
 
-// Whether `spans` has, in order, each routine that touches the page, and only real routines.
-spec fn is_index_of(spans: [Span], page: Int, all: [Routine]) -> Bool {
+  claim every id in @vacant { id < @all.size and @all[id] is none }
+  claim every i in 0..@vacant.size {
+    every j in 0..i { @vacant[i] != @vacant[j] }
+  }
+
+// Whether `spans` has, in order, just the routines that touch the page.
+spec fn is_index_of(spans: [Span], page: Int, all: [Routine?]) -> Bool {
   (every span in spans {
-    span.id < all.size and span.start == all[span.id].start and span.end == all[span.id].end
+    span.id < all.size
+      and all[span.id] is some(routine)
+      and span.start == routine.start
+      and span.end == routine.end
+      and routine.touches(page)
   })
     and (every i in 0..spans.size {
       every j in 0..i { spans[j].end <= spans[i].start }
     })
-    and every id, routine in all {
-      if routine.start < (page + 1) * page_size and page * page_size < routine.end {
+    and every id, slot in all {
+      if slot is some(routine) and routine.touches(page) {
         any span in spans { span.id == id }
       }
     }
 }
 
-pub spec fn Routine.has(self, address: Int) -> Bool { @start <= address < @end }
+spec fn Routine.has(self, address: Int) -> Bool { @start <= address < @end }
+
+spec fn Routine.is_clear_of(self, start: Int, end: Int) -> Bool { @end <= start or end <= @start }
+
+spec fn Routine.touches(self, page: Int) -> Bool {
+  not @is_clear_of(page * page_size, (page + 1) * page_size)
+}
 
 pub fn Routines.new() -> Routines {
-  claim result.all.is_empty()
+  claim every name: Text { result.room(name) is none }
 
   Routines {}
 }
 
-pub fn Routines.named(self, name: Str) -> Size? {
-  claim if result is some(id) { id < @all.size and @all[id].name == name }
-  claim every id, routine in @all {
-    if routine.name == name { result == id }
-  }
+// The id has to be that of a routine that's still there.
+pub inline fn Routines.get(self, id: Size) -> read Routine {
+  @all[id] else panic("the routine hasn't been removed")
+}
 
-  @by_name.get(name)
+pub fn Routines.named(self, name: Str) -> Size? { @by_name.get(name) }
+
+pub fn Routines.room(self, name: Str) -> Room? {
+  routine = @get(try @named(name))
+  Room { address: routine.start, size: routine.end - routine.start }
 }
 
 // Returns the id of the routine that has this address.
 pub fn Routines.at(self, address: Int) -> Size? {
-  claim if result is some(id) { id < @all.size and @all[id].has(address) }
-  claim every id, routine in @all {
-    if routine.has(address) { result == id }
+  claim if result is some(id) {
+    id < @all.size and @all[id] is some(routine) and routine.has(address)
+  }
+
+  claim every id, slot in @all {
+    if slot is some(routine) and routine.has(address) { result == id }
   }
 
   if address < 0 { return none }
@@ -70,20 +112,24 @@ pub fn Routines.at(self, address: Int) -> Size? {
   if span.start <= address { span.id } else { none }
 }
 
-// Returns the id of a routine that has any of the addresses from `start` up to `end`.
+// Returns the id of the first routine that has any of the addresses from `start` up to `end`.
 pub fn Routines.overlapping(self, start: Size, end: Size) -> Size? {
   require start < end
   claim if result is some(id) {
-    id < @all.size and @all[id].start < end and start < @all[id].end
+    id < @all.size and @all[id] is some(routine) and not routine.is_clear_of(start, end)
   }
 
-  claim if result is none {
-    every routine in @all { routine.end <= start or end <= routine.start }
+  claim every slot in @all {
+    if slot is some(routine) and not routine.is_clear_of(start, end) {
+      result is some(id) and @all[id] is some(first) and first.start <= routine.start
+    }
   }
 
   for page in start / page_size..min(end.ceil_div(page_size), @by_page.size) {
-    invariant every routine in @all {
-      routine.end <= start or end <= routine.start or page * page_size <= max(routine.start, start)
+    invariant every slot in @all {
+      if slot is some(routine) {
+        routine.is_clear_of(start, end) or page * page_size <= max(routine.start, start)
+      }
     }
 
     spans = @by_page[page]
@@ -99,19 +145,45 @@ pub fn Routines.overlapping(self, start: Size, end: Size) -> Size? {
 pub fn Routines.add(edit self, name: Str, start: Size, end: Size) {
   require start < end
   proved require @named(name) is none
-  proved require every routine in @all { routine.end <= start or end <= routine.start }
-  claim @all == old @all + [Routine { name, start, end }]
+  proved require every other: Text {
+    if @room(other) is some(room) { room.is_clear_of(start, end) }
+  }
 
-  span = Span { start, end, id: @all.size }
+  claim @room(name) == Room { address: start, size: end - start }
+  claim every other: Text { other == name or @room(other) == (old self).room(other) }
+
+  id = @vacant.pop() else {
+    @all.push(none)
+    @all.size - 1
+  }
+
   end_page = end.ceil_div(page_size)
   @by_page.grow_to(end_page, [])
   for page in start / page_size..end_page {
     edit spans = @by_page[page]
-    spans.insert(first_ending_after(spans, start), span)
+    spans.insert(first_ending_after(spans, start), Span { start, end, id })
   }
 
-  @by_name[name] = span.id
-  @all.push(Routine { name, start, end })
+  @by_name[name] = id
+  @all[id] = Routine { name, start, end }
+}
+
+// Frees a routine's name, id and addresses. It does nothing if no routine has that name.
+pub fn Routines.remove(edit self, name: Str) {
+  claim @room(name) is none
+  claim every other: Text { other == name or @room(other) == (old self).room(other) }
+
+  id = @by_name.swap_remove(name) else return
+  Routine { start, end, .. } = @all[id].take() else panic("each name has a routine")
+  for page in start / page_size..end.ceil_div(page_size) {
+    edit spans = @by_page[page]
+    _ = spans.remove(first_ending_after(spans, start))
+
+    // An empty list would keep its buffer, on every page that ever had code.
+    if spans.is_empty() { spans = [] }
+  }
+
+  @vacant.push(id)
 }
 
 inline fn first_ending_after(spans: [Span], address: Int) -> Int {

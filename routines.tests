@@ -8,7 +8,7 @@ fn sample() -> Routines {
 
 fn name_at(address: Int) -> Text? {
   routines = sample()
-  routines.all[try routines.at(address)].name
+  routines.get(try routines.at(address)).name
 }
 
 test name_at {
@@ -35,22 +35,39 @@ data Bound { quarter: Quarter, nudge: Nudge }
 
 fn Bound.address(self) -> Size { max(Int(@quarter) * 1024 + @nudge - 1, 0) }
 
-test "lookups agree with a search of every routine" (ranges: List<(Bound, Bound)>) {
-  var routines = Routines {}
-  for number, (a, b) in ranges {
+test "a removed routine's name, id and addresses can be used again" {
+  var routines = sample()
+  routines.remove("long")
+  routines.remove("long")
+  expect routines.named("long") is none and routines.at(each(110, page_size)) is none
+  expect routines.named("short") == 2 and routines.at(109) == 2
+  routines.add("long", 110, 120)
+  expect routines.at(119) == 0 and routines.at(120) is none and routines.all.size == 3
+}
+
+// A range that's in use is skipped, or else it evicts the first routine that it overlaps.
+test "lookups agree with a search of every routine" (ranges: List<(Bound, Bound, Bool)>) {
+  var routines = Routines {}, plain = List<Routine>()
+  for number, (a, b, evicts) in ranges {
     start = min(a.address(), b.address())
     end = max(a.address(), b.address()) + 1
-    if routines.overlapping(start, end) is some(id) {
-      expect routines.all[id].start < end and start < routines.all[id].end
+    first = plain.filter(other => other.start < end and start < other.end).min_by(r => r.start)
+    expect routines.overlapping(start, end).map(id => routines.get(id)) == first
+    if first is some(routine) {
+      if evicts {
+        routines.remove(routine.name)
+        plain.retain(other => other != routine)
+      }
     } else {
-      expect routines.all.all(other => other.end <= start or end <= other.start)
       routines.add("r{number}", start, end)
+      plain.push(Routine { name: "r{number}", start, end })
     }
   }
 
   for quarter in 0..=13 {
     for address in quarter * 1024 - 2..=quarter * 1024 + 2 {
-      expect routines.at(address) == routines.all.find_where(r => r.start <= address < r.end)
+      found = routines.at(address).map(id => routines.get(id))
+      expect found == plain.first_where(r => r.start <= address < r.end)
     }
   }
 }

@@ -36,18 +36,27 @@ pub spec fn Machine.is_alive(self, task: TaskId) -> Bool { @view(task) is not no
 // Unlike `not is_alive`, it's false for an id that `spawn` has yet to return.
 pub spec fn Machine.has_exited(self, task: TaskId) -> Bool { @tasks.has_exited(task) }
 
-spec fn differs(pages: Memory, routine: Routine) -> Bool {
-  any address in routine.start..routine.end { not pages.views_agree(address) }
+// Whether an address is in the room that a routine has in a view.
+pub spec fn Machine.is_in(self, view: View, name: Str, address: Int) -> Bool {
+  @room_of(view, name) is some(room) and room.has(address)
 }
 
-spec fn Machine.is_in_unchanged_routine(self, address: Int) -> Bool {
-  any routine in @routines.all { routine.has(address) and not differs(@memory, routine) }
+// Whether a routine is in just one view, or its address, its room or its bytes differ.
+pub spec fn Machine.is_changed(self, name: Str) -> Bool {
+  @room_of(:base, name) != @room_of(:patched, name) or any address: Int {
+    @is_in(:base, name, address) and not @memory.views_agree(address)
+  }
 }
 
-// Whether every frame of a stack is in a routine that's the same in both views.
-pub spec fn Machine.is_clear(self, pc: Int, return_addresses: [Int]) -> Bool {
-  @is_in_unchanged_routine(pc)
-    and every address in return_addresses { @is_in_unchanged_routine(address - 1) }
+spec fn Machine.is_in_unchanged_routine(self, view: View, address: Int) -> Bool {
+  any name: Text { @is_in(view, name, address) and not @is_changed(name) }
+}
+
+// Whether every frame of a task's stack is in a routine that's the same in both views.
+pub spec fn Machine.is_clear(self, task: TaskId, pc: Int, return_addresses: [Int]) -> Bool {
+  @view(task) is some(view)
+    and @is_in_unchanged_routine(view, pc)
+    and every address in return_addresses { @is_in_unchanged_routine(view, address - 1) }
 }
 
 // Whether a task is in the view that the update is leaving.
@@ -60,30 +69,28 @@ pub spec fn Machine.is_holdout(self, task: TaskId) -> Bool {
 }
 
 // Whether each change names a different routine, and has no more code than that has room for.
-spec fn fits(table: Routines, patch: [Change]) -> Bool {
+spec fn Machine.fits(self, patch: [Change]) -> Bool {
   every i, change in patch {
-    table.named(change.routine) is some(id)
-      and change.code.size <= table.all[id].end - table.all[id].start
+    @room_of(:base, change.routine) is some(room)
+      and change.code.size <= room.size
       and every j in 0..i { patch[j].routine != change.routine }
   }
 }
 
 // Whether the patched view has a change's code, and then zeros, where its routine is.
 pub spec fn Machine.shows(self, change: Change) -> Bool {
-  @routines.named(change.routine) is some(id) and has_code(@memory, @routines.all[id], change.code)
+  @room_of(:patched, change.routine) is some(room) and has_code(@memory, room, change.code)
 }
 
-spec fn has_code(pages: Memory, routine: Routine, code: [u8]) -> Bool {
-  every address in routine.start..routine.end {
-    pages.byte(:patched, address) == (code.get(address - routine.start) else 0)
+spec fn has_code(pages: Memory, room: Room, code: [u8]) -> Bool {
+  every address in room.address..room.address + room.size {
+    pages.byte(:patched, address) == (code.get(address - room.address) else 0)
   }
 }
 
 // Whether an address is in one of the routines that a patch names.
 pub spec fn Machine.is_listed(self, patch: [Change], address: Int) -> Bool {
-  any change in patch {
-    @routines.named(change.routine) is some(id) and @routines.all[id].has(address)
-  }
+  any change in patch { @is_in(:base, change.routine, address) }
 }
 
 // A task's name, or none if it isn't alive.
@@ -92,31 +99,32 @@ pub spec fn Machine.name_of(self, task: TaskId) -> Text? { @tasks.name(task) }
 // The reason that `holdouts` gives for a task. The claims of the other calls say what that is.
 pub spec fn Machine.reason_for(self, task: TaskId) -> Reason {
   blocker = @tasks.blocker(task) else return :no_checkpoint
-  if blocker.routine is some(id) and @routines.all.get(id) is some(routine) {
+  if blocker.routine is some(id) and @routines.all.get(id) is some(some(routine)) {
     :inside(routine.name, blocker.address)
   } else {
     :unknown_address(blocker.address)
   }
 }
 
-// Whether a reason is true of a stack, and is about the outermost frame that isn't clear.
-pub spec fn Machine.explains(self, reason: Reason, pc: Int, return_addresses: [Int]) -> Bool {
+// Whether a task's reason is true of a stack, as its own view has the routines, and is about the
+// outermost frame that isn't clear.
+pub spec fn Machine.explains(self, task: TaskId, pc: Int, return_addresses: [Int]) -> Bool {
+  view = @view(task) else return false
+  reason = @reason_for(task)
   (any depth, address in return_addresses {
-    @is_true_of(reason, address, address - 1)
-      and every outer in 0..depth { @is_in_unchanged_routine(return_addresses[outer] - 1) }
+    @is_true_of(view, reason, address, address - 1)
+      and every outer in 0..depth { @is_in_unchanged_routine(view, return_addresses[outer] - 1) }
   })
-    or (@is_true_of(reason, pc, pc)
-      and every address in return_addresses { @is_in_unchanged_routine(address - 1) })
+    or (@is_true_of(view, reason, pc, pc)
+      and every address in return_addresses { @is_in_unchanged_routine(view, address - 1) })
 }
 
 // Whether a reason is true of one frame, which was reported as `reported` and is executing `at`.
-spec fn Machine.is_true_of(self, reason: Reason, reported: Int, at: Int) -> Bool {
+spec fn Machine.is_true_of(self, view: View, reason: Reason, reported: Int, at: Int) -> Bool {
   match reason {
     :no_checkpoint => false
-    :inside(name, address) => address == reported and any routine in @routines.all {
-      routine.name == name and routine.has(at) and differs(@memory, routine)
-    }
+    :inside(name, address) => address == reported and @is_in(view, name, at) and @is_changed(name)
     :unknown_address(address) => address == reported
-      and every routine in @routines.all { not routine.has(at) }
+      and every name: Text { not @is_in(view, name, at) }
   }
 }

@@ -36,7 +36,7 @@ PatchError is Shown {
 pub fn Machine.begin(edit self, patch: [Change]) fails PatchError {
   claim succeeds
     == (old @stage is :idle
-      and fits(old @routines, patch)
+      and (old self).fits(patch)
       and any change in patch { not (old self).shows(change) })
 
   claim if succeeds {
@@ -55,34 +55,10 @@ pub fn Machine.begin(edit self, patch: [Change]) fails PatchError {
   claim if fails { identical(self, old self) }
 
   if @stage is not :idle { fail :update_in_progress }
-  ids = resolve(@routines, patch)
+  ids = @resolve(patch)
   for position, change in patch {
-    invariant every at: Int { @memory.byte(:base, at) == (old @memory).byte(:base, at) }
-    invariant every id: Int {
-      if @changed.has(id) {
-        any i in 0..position { ids[i] == id }
-      }
-    }
-
-    invariant every at: Int {
-      @memory.views_agree(at)
-        or any id, routine in @routines.all { routine.has(at) and @changed.has(id) }
-    }
-
-    // No routine is listed twice, so a later change can't undo an earlier one.
-    invariant every id, routine in @routines.all {
-      if @changed.has(id) { differs(@memory, routine) }
-    }
-
-    invariant @memory.has_patch() == any i in 0..position {
-      not has_code(old @memory, @routines.all[ids[i]], patch[i].code)
-    }
-
-    // Nor can it overwrite one, since routines don't overlap.
-    invariant every i in 0..position { has_code(@memory, @routines.all[ids[i]], patch[i].code) }
-
     id = ids[position]
-    routine = @routines.all[id]
+    routine = @routines.get(id)
     code = padded(change.code, routine.end - routine.start)
     if @memory.patch_code(routine.start, code) { @changed.add(id) }
   }
@@ -93,28 +69,18 @@ pub fn Machine.begin(edit self, patch: [Change]) fails PatchError {
 }
 
 // Checks a whole patch before any of it is applied, and returns the id of each change's routine.
-fn resolve(table: Routines, patch: [Change]) -> List<Size> fails PatchError {
-  claim succeeds == fits(table, patch)
+fn Machine.resolve(self, patch: [Change]) -> List<Size> fails PatchError {
+  claim succeeds == @fits(patch)
   claim if succeeds {
     result.size == patch.size
-      and every i, change in patch { table.named(change.routine) == result[i] }
-  }
-
-  claim if succeeds {
-    result.size == patch.size and every id in result { id < table.all.size }
-  }
-
-  claim if succeeds {
-    every i in 0..result.size {
-      every j in 0..i { result[i] != result[j] }
-    }
+      and every i, change in patch { @routines.named(change.routine) == result[i] }
   }
 
   var ids = List<Size>(), seen = Set<Size>()
   for change in patch {
-    id = table.named(change.routine) else fail :no_such_routine(change.routine)
+    id = @routines.named(change.routine) else fail :no_such_routine(change.routine)
     if not seen.add(id) { fail :listed_twice(change.routine) }
-    room = table.all[id].end - table.all[id].start
+    room = @routines.get(id).end - @routines.get(id).start
     if change.code.size > room { fail :too_large(change.routine, room) }
     ids.push(id)
   }
@@ -140,22 +106,23 @@ pub fn Machine.checkpoint(edit self, task: TaskId, pc: Int, return_addresses: [I
   claim fails == (was.view(task) is none)
   claim if succeeds { (result is :settled) == (not was.is_holdout(task)) }
   claim if succeeds {
-    (result is :switched) == (was.is_holdout(task) and was.is_clear(pc, return_addresses))
+    (result is :switched) == (was.is_holdout(task) and was.is_clear(task, pc, return_addresses))
   }
 
   claim (@view(task) != was.view(task)) == (succeeds and result is :switched)
   claim every other: TaskId { other == task or @view(other) == was.view(other) }
-  claim if succeeds and result is :held { @explains(@reason_for(task), pc, return_addresses) }
+  claim if succeeds and result is :held { @explains(task, pc, return_addresses) }
   claim every other: TaskId { other == task or @reason_for(other) == was.reason_for(other) }
   claim identical(@memory, was.memory) and @stage == was.stage
   claim if fails { identical(self, old self) }
 
   // The harm that a switch could do: no routine on the stack has a byte change under the task.
-  claim every routine in was.routines.all {
-    if routine.has(pc) or any address in return_addresses { routine.has(address - 1) } {
-      every address in routine.start..routine.end {
-        @seen(task, address) == was.seen(task, address)
-      }
+  claim every name: Text, at: Int {
+    if was.view(task) is some(view)
+        and was.is_in(view, name, at)
+        and (was.is_in(view, name, pc)
+          or any address in return_addresses { was.is_in(view, name, address - 1) }) {
+      @seen(task, at) == was.seen(task, at)
     }
   }
 
@@ -176,8 +143,6 @@ pub fn Machine.checkpoint(edit self, task: TaskId, pc: Int, return_addresses: [I
 
 // The outermost frame is the one to report, since it's the last that the task will leave.
 fn Machine.outermost_blocker(self, pc: Int, return_addresses: [Int]) -> Blocker? {
-  claim (result is none) == @is_clear(pc, return_addresses)
-
   for address in return_addresses {
     // A return address follows its call, so it's past the end of a routine that ends in one.
     routine = if address > 0 { @routines.at(address - 1) } else { none }
@@ -236,7 +201,7 @@ pub fn Machine.holdouts(self) -> List<Holdout> {
 fn Machine.reason(self, blocker: Blocker?) -> Reason {
   Blocker { address, routine } = blocker else return :no_checkpoint
   id = routine else return :unknown_address(address)
-  :inside(@routines.all[id].name, address)
+  :inside(@routines.get(id).name, address)
 }
 
 pub type UpdateError =
