@@ -5,9 +5,10 @@ pub module
 part update, terms
 
 import bitset { BitSet }
+import ./layout { Layout }
 import ./memory { Access, Memory }
 import ./roster { Blocker, Roster, Side }
-import ./routines { Routines }
+import ./routines
 
 pub const page_size = memory.page_size
 
@@ -32,7 +33,7 @@ LoadError is Shown {
 
 pub type Machine {
   memory: Memory,
-  routines: Routines,
+  layout: Layout,
   tasks: Roster,
   // The tasks on this side see the base view, and the rest see the patched one.
   base_side: Side,
@@ -42,7 +43,10 @@ pub type Machine {
 }
   claim (@base_side == @tasks.target) == (@stage is :idle | :rolling_back)
   claim if @stage is :idle {
-    @tasks.behind == 0 and not @memory.has_patch() and every id: Int { not @changed.has(id) }
+    @tasks.behind == 0
+      and not @memory.has_patch()
+      and not @layout.has_moves()
+      and every id: Int { not @changed.has(id) }
   }
 
   // Every routine is in code pages, so no task can write to it.
@@ -58,7 +62,7 @@ pub type Machine {
   }
 
   claim every name: Text {
-    if @routines.named(name) is some(id) { @changed.has(id) == @is_changed(name) }
+    if @layout.base.named(name) is some(id) { @changed.has(id) == @is_changed(name) }
   }
 
   // A page is only held twice if the views differ in it.
@@ -164,7 +168,7 @@ pub fn Machine.new(size: Size) -> Machine {
   claim result.memory.is_blank(size)
 
   tasks = Roster.new()
-  Machine { memory: Memory.new(size), routines: Routines.new(), base_side: tasks.target, tasks }
+  Machine { memory: Memory.new(size), layout: Layout.new(), base_side: tasks.target, tasks }
 }
 
 // Maps whole pages of zeros, which every task can read and write.
@@ -238,14 +242,14 @@ pub fn Machine.load(edit self, name: Str, address: Int, code: [u8], spare: Size 
   if @stage is not :idle { fail LoadError.update_in_progress }
   size = code.size + spare
   @memory.check_range(address, size)
-  if @routines.named(name) is not none { fail LoadError.name_taken }
-  if @routines.overlapping(address, address + size) is some(id) {
-    fail LoadError.overlaps(@routines.get(id).name)
+  if @layout.base.named(name) is not none { fail LoadError.name_taken }
+  if @layout.base.overlapping(address, address + size) is some(id) {
+    fail LoadError.overlaps(@layout.base.get(id).name)
   }
 
   @memory.check_no_data(address, size)
   @memory.load_code(address, padded(code, size))
-  @routines.add(name, address, address + size)
+  @layout.add(name, address, address + size)
 }
 
 fn padded(code: [u8], size: Size) -> List<u8> {
@@ -261,7 +265,17 @@ fn padded(code: [u8], size: Size) -> List<u8> {
 }
 
 // Returns the address and the room that a routine has in a view, or none if it isn't there.
-pub fn Machine.room_of(self, _view: View, name: Str) -> Room? { @routines.room(name) }
+pub fn Machine.room_of(self, view: View, name: Str) -> Room? { @layout.room(view, name) }
+
+// Returns the name of the routine whose room has an address in a view, if there is one.
+pub fn Machine.routine_at(self, view: View, address: Int) -> Text? {
+  claim if result is some(name) { @is_in(view, name, address) }
+  claim every name: Text {
+    if @is_in(view, name, address) { result == name }
+  }
+
+  try @layout.name_at(view, address)
+}
 
 // How many pages are allocated, counting both copies of a patched one. It walks the page table.
 pub fn Machine.pages_in_use(self) -> Int { @memory.pages_in_use() }

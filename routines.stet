@@ -8,6 +8,11 @@ pub data Routine { name: Text, start: Size, end: Size }
 // Where a routine is, and how many bytes it has room for, counting the spare ones.
 pub data Room { address: Int, size: Int }
 
+pub fn Routine.room(self) -> Room { Room { address: @start, size: @end - @start } }
+
+// Whether a room has at least a byte, and bounds that a routine could have.
+pub spec fn Room.is_valid(self) -> Bool { 0 <= @address < @address + @size <= 1 << 56 }
+
 pub spec fn Room.has(self, at: Int) -> Bool { @address <= at < @address + @size }
 
 pub spec fn Room.is_clear_of(self, start: Int, end: Int) -> Bool {
@@ -91,10 +96,7 @@ pub inline fn Routines.get(self, id: Size) -> read Routine {
 
 pub fn Routines.named(self, name: Str) -> Size? { @by_name.get(name) }
 
-pub fn Routines.room(self, name: Str) -> Room? {
-  routine = @get(try @named(name))
-  Room { address: routine.start, size: routine.end - routine.start }
-}
+pub fn Routines.room(self, name: Str) -> Room? { @get(try @named(name)).room() }
 
 // Returns the id of the routine that has this address.
 pub fn Routines.at(self, address: Int) -> Size? {

@@ -38,7 +38,7 @@ pub spec fn Machine.has_exited(self, task: TaskId) -> Bool { @tasks.has_exited(t
 
 // Whether an address is in the room that a routine has in a view.
 pub spec fn Machine.is_in(self, view: View, name: Str, address: Int) -> Bool {
-  @room_of(view, name) is some(room) and room.has(address)
+  @layout.is_in(view, name, address)
 }
 
 // Whether a routine is in just one view, or its address, its room or its bytes differ.
@@ -99,7 +99,7 @@ pub spec fn Machine.name_of(self, task: TaskId) -> Text? { @tasks.name(task) }
 // The reason that `holdouts` gives for a task. The claims of the other calls say what that is.
 pub spec fn Machine.reason_for(self, task: TaskId) -> Reason {
   blocker = @tasks.blocker(task) else return :no_checkpoint
-  if blocker.routine is some(id) and @routines.all.get(id) is some(some(routine)) {
+  if blocker.routine is some(id) and @layout.base.all.get(id) is some(some(routine)) {
     :inside(routine.name, blocker.address)
   } else {
     :unknown_address(blocker.address)

@@ -58,7 +58,7 @@ pub fn Machine.begin(edit self, patch: [Change]) fails PatchError {
   ids = @resolve(patch)
   for position, change in patch {
     id = ids[position]
-    routine = @routines.get(id)
+    routine = @layout.base.get(id)
     code = padded(change.code, routine.end - routine.start)
     if @memory.patch_code(routine.start, code) { @changed.add(id) }
   }
@@ -73,14 +73,14 @@ fn Machine.resolve(self, patch: [Change]) -> List<Size> fails PatchError {
   claim succeeds == @fits(patch)
   claim if succeeds {
     result.size == patch.size
-      and every i, change in patch { @routines.named(change.routine) == result[i] }
+      and every i, change in patch { @layout.base.named(change.routine) == result[i] }
   }
 
   var ids = List<Size>(), seen = Set<Size>()
   for change in patch {
-    id = @routines.named(change.routine) else fail :no_such_routine(change.routine)
+    id = @layout.base.named(change.routine) else fail :no_such_routine(change.routine)
     if not seen.add(id) { fail :listed_twice(change.routine) }
-    room = @routines.get(id).end - @routines.get(id).start
+    room = @layout.base.get(id).end - @layout.base.get(id).start
     if change.code.size > room { fail :too_large(change.routine, room) }
     ids.push(id)
   }
@@ -145,11 +145,11 @@ pub fn Machine.checkpoint(edit self, task: TaskId, pc: Int, return_addresses: [I
 fn Machine.outermost_blocker(self, pc: Int, return_addresses: [Int]) -> Blocker? {
   for address in return_addresses {
     // A return address follows its call, so it's past the end of a routine that ends in one.
-    routine = if address > 0 { @routines.at(address - 1) } else { none }
+    routine = if address > 0 { @layout.base.at(address - 1) } else { none }
     if not @is_safe(routine) { return Blocker { address, routine } }
   }
 
-  routine = @routines.at(pc)
+  routine = @layout.base.at(pc)
   if @is_safe(routine) { none } else { Blocker { address: pc, routine } }
 }
 
@@ -201,7 +201,7 @@ pub fn Machine.holdouts(self) -> List<Holdout> {
 fn Machine.reason(self, blocker: Blocker?) -> Reason {
   Blocker { address, routine } = blocker else return :no_checkpoint
   id = routine else return :unknown_address(address)
-  :inside(@routines.get(id).name, address)
+  :inside(@layout.base.get(id).name, address)
 }
 
 pub type UpdateError =
@@ -302,5 +302,6 @@ pub fn Machine.finish(edit self) -> Size fails UpdateError {
   @stage = :idle
   @base_side = @tasks.target
   @changed.clear()
+  @layout.keep_only(kept)
   @memory.keep_only(kept)
 }

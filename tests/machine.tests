@@ -1,4 +1,4 @@
-import livepatch { Fault, LoadError, MapError, NoSuchTask }
+import livepatch { Fault, LoadError, MapError, NoSuchTask, Room, View }
 import ./plant { bytes_in, data, paint, plant, weld }
 
 test "a task reads code, and can't write it" {
@@ -44,4 +44,13 @@ test "a routine that doesn't fit is refused, and leaves no trace" {
   expect machine.load("new", 0x7000, [9], spare: 1 << 56) fails MapError.out_of_range
   expect machine.pages_in_use() == 3 and bytes_in(machine, :base, weld - 1, 1) == [0]
   expect machine.load("new", paint + 16, [9]) succeeds
+}
+
+test "a routine is found by its name, and by any address in its room" {
+  machine = plant()
+  view = each(View.all)
+  expect machine.room_of(view, "weld") == Room { address: weld, size: 16 }
+  expect machine.room_of(view, "glue") is none
+  expect machine.routine_at(view, weld + each(0, 15)) == "weld"
+  expect machine.routine_at(view, each(Int.min_value(), weld - 1, data, Int.max_value())) is none
 }

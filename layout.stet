@@ -1,0 +1,176 @@
+// Where each routine is, in each view.
+//
+// The patched view's layout is kept as its differences from the base's. So an update costs no more
+// in a larger program, and one that's rolled back never touches the base's table.
+
+import ./memory { View }
+import ./routines { Room, Routine, Routines }
+
+// The new room of each routine that's added or moved, and none for each one that's removed.
+pub type Moves = Map<Text, Room?>
+
+// A new room, and a routine that it would share an address with.
+pub data Overlap { routine: Text, other: Text }
+
+pub type Layout {
+  pub readonly base: Routines = Routines.new(),
+  moves: Moves = Map(),
+  // The new rooms again, in the order of their addresses.
+  arrivals: List<Routine> = [],
+}
+  claim every name, room in @moves { room != @base.room(name) }
+  claim lists(@arrivals, @moves)
+  claim every i in 0..@arrivals.size {
+    every j in 0..i { @arrivals[j].end <= @arrivals[i].start }
+  }
+
+  claim is_disjoint(@base, @moves)
+
+// Whether `arrivals` has just the new rooms in `moves`.
+spec fn lists(arrivals: [Routine], moves: Moves) -> Bool {
+  (every arrival in arrivals {
+    arrival.start < arrival.end and moves.get(arrival.name) == some(some(arrival.room()))
+  })
+    and every name, room in moves {
+      room is none or any arrival in arrivals { arrival.name == name }
+    }
+}
+
+pub spec fn room_after(base: Routines, moves: Moves, name: Str) -> Room? {
+  if moves.get(name) is some(room) { room } else { base.room(name) }
+}
+
+// Whether no two routines would share an address after some moves.
+pub spec fn is_disjoint(base: Routines, moves: Moves) -> Bool {
+  every one: Text, other: Text {
+    if one != other
+        and room_after(base, moves, one) is some(a)
+        and room_after(base, moves, other) is some(b) {
+      a.is_clear_of(b.address, b.address + b.size)
+    }
+  }
+}
+
+pub fn Layout.new() -> Layout {
+  claim not result.has_moves() and every view: View, name: Text { result.room(view, name) is none }
+
+  Layout {}
+}
+
+pub fn Layout.has_moves(self) -> Bool { not @moves.is_empty() }
+
+pub fn Layout.room(self, view: View, name: Str) -> Room? {
+  if view is :patched and @moves.get(name) is some(room) { room } else { @base.room(name) }
+}
+
+// Whether an address is in the room that a routine has in a view.
+pub spec fn Layout.is_in(self, view: View, name: Str, address: Int) -> Bool {
+  @room(view, name) is some(room) and room.has(address)
+}
+
+// Returns the name of the routine that has this address in a view.
+pub fn Layout.name_at(self, view: View, address: Int) -> Str? {
+  claim if result is some(name) { @is_in(view, name, address) }
+  claim every name: Text {
+    if @is_in(view, name, address) { result == name }
+  }
+
+  if @base.at(address) is some(id) {
+    name = @base.get(id).name[..]
+    if view is :base or not @moves.has(name) { return name }
+  }
+
+  if view is :base { return none }
+  arrival = try @arrivals.get(@arrivals.partition_point(each => each.end <= address))
+  if arrival.start <= address { arrival.name[..] } else { none }
+}
+
+// Puts a routine in both views. Its name and addresses have to be free.
+pub fn Layout.add(edit self, name: Str, start: Size, end: Size) {
+  require start < end and not @has_moves()
+  proved require @room(:base, name) is none
+  proved require every other: Text {
+    if @room(:base, other) is some(room) { room.is_clear_of(start, end) }
+  }
+
+  claim not @has_moves()
+  claim every view: View, other: Text {
+    @room(view, other)
+      == if other == name {
+        Room { address: start, size: end - start }
+      } else {
+        (old self).room(view, other)
+      }
+  }
+
+  @base.add(name, start, end)
+}
+
+// Makes the moves in the patched view, unless two routines would then overlap. It takes no memory
+// for the size of a room.
+pub fn Layout.propose(edit self, take moves: Moves) fails Overlap {
+  require not @has_moves()
+  proved require every name, room in moves {
+    room != @base.room(name) and if room is some(new) { new.is_valid() }
+  }
+
+  claim succeeds == is_disjoint(old @base, old moves)
+  claim identical(@base, old @base)
+  claim if succeeds {
+    every name: Text { @room(:patched, name) == room_after(@base, old moves, name) }
+  }
+
+  claim if fails { identical(self, old self) }
+
+  arrivals = in_order(moves)
+  for i, arrival in arrivals {
+    if i > 0 and arrival.start < arrivals[i - 1].end {
+      fail Overlap { routine: arrival.name, other: arrivals[i - 1].name }
+    }
+
+    if staying_in(@base, moves, arrival.start, arrival.end) is some(other) {
+      fail Overlap { routine: arrival.name, other }
+    }
+  }
+
+  @arrivals = arrivals
+  @moves = moves
+}
+
+fn in_order(moves: Moves) -> List<Routine> {
+  var arrivals = List<Routine>()
+  for name, room in moves {
+    if room is some(new) {
+      arrivals.push(Routine { name, start: new.address, end: new.address + new.size })
+    }
+  }
+
+  arrivals.sort_by(arrival => arrival.start)
+  arrivals
+}
+
+// Returns a routine that has any of the addresses from `start` up to `end`, and isn't in `moves`.
+fn staying_in(base: Routines, moves: Moves, start: Size, end: Size) -> Str? {
+  var from = start
+  while from < end {
+    routine = base.get(try base.overlapping(from, end))
+    if not moves.has(routine.name) { return routine.name[..] }
+    from = routine.end
+  }
+
+  none
+}
+
+// Gives both views the layout that `view` has.
+pub fn Layout.keep_only(edit self, view: View) {
+  claim not @has_moves()
+  claim every either: View, name: Text { @room(either, name) == (old self).room(view, name) }
+
+  if view is :patched {
+    for name, _ in @moves { @base.remove(name) }
+    for arrival in @arrivals { @base.add(arrival.name, arrival.start, arrival.end) }
+  }
+
+  @moves = Map()
+  @arrivals = []
+}
