@@ -239,47 +239,99 @@ pub fn Memory.load_code(edit self, address: Int, code: [u8]) {
 
 pub fn Memory.has_patch(self) -> Bool { not @splits.is_empty() }
 
-// Puts code in the patched view alone, and returns whether it differs from what was there. A page
-// that the view lacks is mapped, and one that it shares is only copied if one of its bytes changes.
-pub fn Memory.patch_code(edit self, address: Int, code: [u8]) -> Bool {
-  proved require @has_room(address, code.size)
-  proved require every at in address..address + code.size { not @is_data(at) }
+// Whether a view has `code` at `address`, and then zeros up to `size` bytes in all.
+pub spec fn Memory.holds(self, view: View, address: Int, code: [u8], size: Int) -> Bool {
+  every at in address..address + size { @byte(view, at) == (code.get(at - address) else 0) }
+}
+
+const zeros = [u8(0); page_size]
+
+// Returns the next bytes of a room that has `code` and then zeros, as far as the end of a page at
+// most. A room is worked through this way so that its spare bytes never have to be allocated.
+fn next_bytes(address: Int, code: [u8], size: Int, done: Size) -> [u8] {
+  require address >= 0 and done < size
+  claim 0 < result.size <= min(size - done, page_size - (address + done) % page_size)
+  claim every i in 0..result.size { result[i] == (code.get(done + i) else 0) }
+
+  most = first_piece(address + done, size - done).size
+  if done < code.size { code[done..min(done + most, code.size)] } else { zeros[..most] }
+}
+
+// Whether the patched view has some bytes, which are all on one page.
+fn Memory.has_piece(self, address: Int, bytes: [u8]) -> Bool {
+  require address >= 0 and 0 < bytes.size <= page_size - address % page_size
+  claim result == @holds(:patched, address, bytes, bytes.size)
+
+  offset = address % page_size
+  @frame(:patched, address) is some(frame) and frame.value[offset..offset + bytes.size] == bytes
+}
+
+// Whether `patch_code` would change nothing.
+pub fn Memory.has_code(self, address: Int, code: [u8], size: Int) -> Bool {
+  proved require @has_room(address, size)
+  claim result == @holds(:patched, address, code, size)
+
+  var done = 0
+  while done < size {
+    bytes = next_bytes(address, code, size, done)
+    if not @has_piece(address + done, bytes) { return false }
+    done += bytes.size
+  }
+
+  true
+}
+
+// Puts code in the patched view alone, and then zeros up to `size` bytes in all. A page that the
+// view lacks is mapped, and one that it shares is only copied if one of its bytes changes.
+pub fn Memory.patch_code(edit self, address: Int, code: [u8], size: Int) {
+  proved require @has_room(address, size)
+  proved require every at in address..address + size { not @is_data(at) }
   claim every at: Int { @byte(:base, at) == (old self).byte(:base, at) }
   claim every at: Int {
     @byte(:patched, at)
-      == if address <= at < address + code.size {
-        code[at - address]
+      == if address <= at < address + size {
+        code.get(at - address) else 0
       } else {
-        (old self).byte_once_mapped(address, address + code.size, :patched, at)
+        (old self).byte_once_mapped(address, address + size, :patched, at)
       }
   }
 
-  claim if result {
-    any at in address..address + code.size { @byte(:patched, at) != (old self).byte(:patched, at) }
+  var done = 0
+  while done < size {
+    bytes = next_bytes(address, code, size, done)
+    @patch_piece(address + done, bytes)
+    done += bytes.size
+  }
+}
+
+// Puts zeros in a range of the patched view, on those of its pages that the view maps.
+pub fn Memory.erase(edit self, address: Int, size: Int) {
+  proved require @has_room(address, size)
+  proved require every at in address..address + size { not @is_data(at) }
+  claim every at: Int { @byte(:base, at) == (old self).byte(:base, at) }
+  claim every at: Int {
+    @byte(:patched, at)
+      == if address <= at < address + size and (old self).byte(:patched, at) is not none {
+        0
+      } else {
+        (old self).byte(:patched, at)
+      }
   }
 
-  claim if result { @has_patch() } else { identical(self, old self) }
-  claim if (old self).copies_only_changes()
-      and every at in address..address + code.size { (old self).views_agree(at) } {
-    @copies_only_changes()
+  var done = 0
+  while done < size {
+    bytes = next_bytes(address, [], size, done)
+    if @frame(:patched, address + done) is not none { @patch_piece(address + done, bytes) }
+    done += bytes.size
   }
+}
 
-  var done = 0, differs = false
-  while done < code.size {
-    Piece { page, offset, size } = first_piece(address + done, code.size - done)
-    bytes = code[done..done + size]
-    if not (@frame(:patched, address + done) is some(present)
-        and present.value[offset..offset + size] == bytes) {
-      @split(page)
-      :forked(_, frame) | :only(_, frame) = edit @pages[page] else panic("the page was just split")
-      frame.value[offset..offset + size].copy_from(bytes)
-      differs = true
-    }
-
-    done += size
-  }
-
-  differs
+fn Memory.patch_piece(edit self, address: Int, bytes: [u8]) {
+  if @has_piece(address, bytes) { return }
+  Piece { page, offset, size } = first_piece(address, bytes.size)
+  @split(page)
+  :forked(_, frame) | :only(_, frame) = edit @pages[page] else panic("the page was just split")
+  frame.value[offset..offset + size].copy_from(bytes)
 }
 
 // Gives the patched view a frame of its own, with the bytes that it had there, or else zeros.
@@ -306,6 +358,22 @@ pub fn Memory.unmap_patched(edit self, number: Size) {
   :code(frame) = replace(edit @pages[number], :unmapped) else panic("the page is shared code")
   @pages[number] = :only(:base, frame)
   @splits.push(number)
+}
+
+// Has the views share each page that a patch copied and then left as it was, as happens when one
+// routine takes the place of another with the same bytes.
+pub fn Memory.share_equal_pages(edit self) {
+  claim every view: View, at: Int { @byte(view, at) == (old self).byte(view, at) }
+  claim @copies_only_changes()
+
+  for number in @splits {
+    if @pages[number] is :forked(base, patched) and base.value == patched.value {
+      :forked(frame, _) = replace(edit @pages[number], :unmapped) else panic("it was just matched")
+      @pages[number] = :code(frame)
+    }
+  }
+
+  @splits.retain(number => @pages[number].is_split())
 }
 
 // Makes both views show what `view` does, and returns how many pages that freed.

@@ -75,14 +75,17 @@ test "code can share a page with code, but not with data" {
 
 test "code can't be written, patched or not" {
   var memory = code_then_data()
-  if each(false, true) { _ = memory.patch_code(2 * page_size, [9]) }
+  if each(false, true) { memory.patch_code(2 * page_size, [9], 1) }
   expect memory.write(each(View.all), 3 * page_size - 1, [5, 5]) fails :read_only(12_287)
   expect memory.bytes(3 * page_size - 1, 2, each(View.all)) == [1, 0]
 }
 
 test "a patch shows in the patched view alone" {
   var memory = code_then_data()
-  expect memory.patch_code(page_size - 1, [2, 3]) and memory.patch_code(page_size + 2, [4])
+  expect not memory.has_code(page_size - 1, [2, 3], 2)
+    and not memory.has_code(page_size + 2, [4], 1)
+  memory.patch_code(page_size - 1, [2, 3], 2)
+  memory.patch_code(page_size + 2, [4], 1)
   expect memory.bytes(page_size - 2, 5, :base) == [1, 1, 1, 1, 1]
   expect memory.bytes(page_size - 2, 5, :patched) == [1, 2, 3, 1, 4]
   expect memory.pages_in_use() == 6
@@ -90,14 +93,17 @@ test "a patch shows in the patched view alone" {
 
 test "only a page whose bytes change is copied" {
   var memory = code_then_data(), code = List.filled(3 * page_size, u8(1))
-  expect not memory.patch_code(0, code) and not memory.has_patch()
+  memory.patch_code(0, code, code.size)
+  expect memory.has_code(0, code, code.size) and not memory.has_patch()
   code[page_size] = 2
-  expect memory.patch_code(0, code) and memory.pages_in_use() == 5
+  expect not memory.has_code(0, code, code.size)
+  memory.patch_code(0, code, code.size)
+  expect memory.pages_in_use() == 5
 }
 
 test "keeping one view frees the other's pages" {
   var memory = code_then_data()
-  _ = memory.patch_code(page_size - 1, [2, 2])
+  memory.patch_code(page_size - 1, [2, 2], 2)
   (kept, byte) = each((View.base, u8(1)), (View.patched, u8(2)))
   expect memory.keep_only(kept) == 2 and memory.pages_in_use() == 4
   expect memory.bytes(page_size - 1, 2, each(View.all)) == [byte, byte]
@@ -108,7 +114,7 @@ fn lopsided() -> Memory {
   var memory = Memory.new(4 * page_size)
   memory.load_code(page_size - 1, [1, 1])
   memory.unmap_patched(1)
-  _ = memory.patch_code(2 * page_size + 1, [2])
+  memory.patch_code(2 * page_size + 1, [2], 1)
   memory
 }
 
@@ -127,7 +133,7 @@ test "a page that one view maps faults in the other, and is held once" {
 
 test "a page that's mapped again starts as zeros" {
   var memory = lopsided()
-  _ = memory.patch_code(page_size + 1, [3])
+  memory.patch_code(page_size + 1, [3], 1)
   expect memory.bytes(page_size, 2, :patched) == [0, 3] and memory.bytes(page_size, 2) == [1, 0]
 }
 
@@ -137,4 +143,28 @@ test "keeping one view unmaps the pages that only the other had" {
   expect memory.keep_only(kept) == 1 and memory.pages_in_use() == 2
   expect memory.bytes(stays * page_size, 1, each(View.all)) succeeds
   expect memory.map_data(goes * page_size, page_size) succeeds
+}
+
+test "spare room is zeros, and maps the pages that it touches" {
+  var memory = Memory.new(4 * page_size)
+  expect not memory.has_code(page_size - 1, [], 1)
+  memory.patch_code(page_size - 1, [7], page_size + 2)
+  expect memory.pages_in_use() == 3 and memory.has_code(page_size - 1, [7, 0], page_size + 2)
+  expect memory.bytes(page_size - 2, 3, :patched) == [0, 7, 0]
+}
+
+test "erasing doesn't map a page" {
+  var memory = lopsided()
+  memory.erase(page_size - 1, 2)
+  expect memory.bytes(page_size - 1, 1, :patched) == [0] and memory.pages_in_use() == 4
+  expect memory.bytes(page_size, 1, :patched) fails :unmapped(4096)
+}
+
+test "a page that ends up as it was is shared again" {
+  var memory = code_then_data()
+  memory.erase(page_size - 1, 2)
+  memory.patch_code(page_size - 1, [1], 1)
+  memory.share_equal_pages()
+  expect memory.pages_in_use() == 5 and memory.bytes(page_size - 1, 2, :patched) == [1, 0]
+  expect memory.keep_only(each(View.all)) == 1
 }

@@ -79,13 +79,8 @@ spec fn Machine.fits(self, patch: [Change]) -> Bool {
 
 // Whether the patched view has a change's code, and then zeros, where its routine is.
 pub spec fn Machine.shows(self, change: Change) -> Bool {
-  @room_of(:patched, change.routine) is some(room) and has_code(@memory, room, change.code)
-}
-
-spec fn has_code(pages: Memory, room: Room, code: [u8]) -> Bool {
-  every address in room.address..room.address + room.size {
-    pages.byte(:patched, address) == (code.get(address - room.address) else 0)
-  }
+  @room_of(:patched, change.routine) is some(room)
+    and @memory.holds(:patched, room.address, change.code, room.size)
 }
 
 // Whether an address is in one of the routines that a patch names.

@@ -59,8 +59,9 @@ pub fn Machine.begin(edit self, patch: [Change]) fails PatchError {
   for position, change in patch {
     id = ids[position]
     routine = @layout.base.get(id)
-    code = padded(change.code, routine.end - routine.start)
-    if @memory.patch_code(routine.start, code) { @changed.add(id) }
+    size = routine.end - routine.start
+    if not @memory.has_code(routine.start, change.code, size) { @changed.add(id) }
+    @memory.patch_code(routine.start, change.code, size)
   }
 
   if not @memory.has_patch() { fail :changes_nothing }
