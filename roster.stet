@@ -20,8 +20,9 @@ pub fn Side.other(self) -> Side {
   if self is :left { :right } else { :left }
 }
 
-// The frame that kept a task from crossing. `routine` is none if the address is in no routine.
-pub data Blocker { address: Int, routine: Size? }
+// The frame that kept a task from crossing, by the address that was reported for it and the one
+// that it's executing.
+pub data Blocker { address: Int, executing: Int }
 
 // A blocker only counts in the round that it was seen in.
 data Hold { round: Size, blocker: Blocker }

@@ -93,12 +93,8 @@ pub spec fn Machine.name_of(self, task: TaskId) -> Text? { @tasks.name(task) }
 
 // The reason that `holdouts` gives for a task. The claims of the other calls say what that is.
 pub spec fn Machine.reason_for(self, task: TaskId) -> Reason {
-  blocker = @tasks.blocker(task) else return :no_checkpoint
-  if blocker.routine is some(id) and @layout.base.all.get(id) is some(some(routine)) {
-    :inside(routine.name, blocker.address)
-  } else {
-    :unknown_address(blocker.address)
-  }
+  view = @view(task) else return :no_checkpoint
+  @reason(view, @tasks.blocker(task))
 }
 
 // Whether a task's reason is true of a stack, as its own view has the routines, and is about the

@@ -146,23 +146,24 @@ pub fn Machine.checkpoint(edit self, task: TaskId, pc: Int, return_addresses: [I
 fn Machine.outermost_blocker(self, pc: Int, return_addresses: [Int]) -> Blocker? {
   for address in return_addresses {
     // A return address follows its call, so it's past the end of a routine that ends in one.
-    routine = if address > 0 { @layout.base.at(address - 1) } else { none }
-    if not @is_safe(routine) { return Blocker { address, routine } }
+    executing = if address > 0 { address - 1 } else { -1 }
+    if not @is_safe(executing) { return Blocker { address, executing } }
   }
 
-  routine = @layout.base.at(pc)
-  if @is_safe(routine) { none } else { Blocker { address: pc, routine } }
+  if @is_safe(pc) { none } else { Blocker { address: pc, executing: pc } }
 }
 
-// A frame in no routine means that the stack can't be trusted, so it isn't safe.
-inline fn Machine.is_safe(self, routine: Size?) -> Bool {
-  routine is some(id) and not @changed.has(id)
+// A frame in no routine means that the stack can't be trusted, so it isn't safe. The base's table
+// serves for a task in either view, since a routine that hasn't changed is the same in both.
+inline fn Machine.is_safe(self, address: Int) -> Bool {
+  @layout.base.at(address) is some(id) and not @changed.has(id)
 }
 
 // How many tasks have yet to switch. Unlike `holdouts`, it takes constant time.
 pub fn Machine.holdout_count(self) -> Size { @tasks.behind }
 
-// Why a task hasn't switched, as of its latest checkpoint. An address is as the task reported it.
+// Why a task hasn't switched, as of its latest checkpoint. An address is as the task reported it,
+// and a routine is the one that the task's own view has there.
 pub type Reason =
   | no_checkpoint         // It hasn't reported since it became due to switch.
   | inside(Text, Int)     // The outermost changed routine on its stack, and that frame's address.
@@ -192,17 +193,18 @@ pub fn Machine.holdouts(self) -> List<Holdout> {
 
   claim result.size == @holdout_count()
 
+  left: View = if @stage is :rolling_back { :patched } else { :base }
   @tasks.stragglers().map(straggler => Holdout {
     task: straggler.id,
     name: straggler.name,
-    reason: @reason(straggler.blocker),
+    reason: @reason(left, straggler.blocker),
   })
 }
 
-fn Machine.reason(self, blocker: Blocker?) -> Reason {
-  Blocker { address, routine } = blocker else return :no_checkpoint
-  id = routine else return :unknown_address(address)
-  :inside(@layout.base.get(id).name, address)
+fn Machine.reason(self, view: View, blocker: Blocker?) -> Reason {
+  Blocker { address, executing } = blocker else return :no_checkpoint
+  name = @layout.name_at(view, executing) else return :unknown_address(address)
+  :inside(name, address)
 }
 
 pub type UpdateError =
