@@ -3,7 +3,7 @@
 // The patched view's layout is kept as its differences from the base's. So an update costs no more
 // in a larger program, and one that's rolled back never touches the base's table.
 
-import ./memory { View }
+import ./memory { View, page_size, touches_page_of }
 import ./routines { Room, Routine, Routines }
 
 // The new room of each routine that's added or moved, and none for each one that's removed.
@@ -43,12 +43,12 @@ pub spec fn room_after(base: Routines, moves: Moves, name: Str) -> Room? {
 // Whether no two routines would share an address after some moves.
 pub spec fn is_disjoint(base: Routines, moves: Moves) -> Bool {
   every one: Text, other: Text {
-    if one != other
-        and room_after(base, moves, one) is some(a)
-        and room_after(base, moves, other) is some(b) {
-      a.is_clear_of(b.address, b.address + b.size)
-    }
+    one == other or are_apart(room_after(base, moves, one), room_after(base, moves, other))
   }
+}
+
+pub spec fn are_apart(one: Room?, other: Room?) -> Bool {
+  if one is some(a) and other is some(b) { a.is_clear_of(b.address, b.address + b.size) }
 }
 
 pub fn Layout.new() -> Layout {
@@ -66,6 +66,12 @@ pub fn Layout.room(self, view: View, name: Str) -> Room? {
 // Whether an address is in the room that a routine has in a view.
 pub spec fn Layout.is_in(self, view: View, name: Str, address: Int) -> Bool {
   @room(view, name) is some(room) and room.has(address)
+}
+
+// Whether an address is on a page that a routine's room touches in a view.
+pub spec fn Layout.is_near(self, view: View, name: Str, address: Int) -> Bool {
+  @room(view, name) is some(room)
+    and touches_page_of(room.address, room.address + room.size, address)
 }
 
 // Returns the name of the routine that has this address in a view.
@@ -159,6 +165,11 @@ fn staying_in(base: Routines, moves: Moves, start: Size, end: Size) -> Str? {
   }
 
   none
+}
+
+// Whether a page has a routine that's in the same room in both views.
+pub fn Layout.stays_on(self, page: Size) -> Bool {
+  staying_in(@base, @moves, page * page_size, (page + 1) * page_size) is not none
 }
 
 // Gives both views the layout that `view` has.

@@ -2,10 +2,10 @@
 
 pub module
 
-part update, terms
+part patch, update, terms
 
 import bitset { BitSet }
-import ./layout { Layout }
+import ./layout { Layout, Moves, Overlap, are_apart }
 import ./memory { Access, Memory }
 import ./roster { Blocker, Roster, Side }
 import ./routines
@@ -38,7 +38,7 @@ pub type Machine {
   // The tasks on this side see the base view, and the rest see the patched one.
   base_side: Side,
   pub readonly stage: Stage = :idle,
-  // The ids of the routines whose bytes differ between the views.
+  // The ids of the base view's routines that the patch has changed, moved or removed.
   changed: BitSet = BitSet.new(),
 }
   claim (@base_side == @tasks.target) == (@stage is :idle | :rolling_back)
@@ -49,18 +49,10 @@ pub type Machine {
       and every id: Int { not @changed.has(id) }
   }
 
-  // Every routine is in code pages, so no task can write to it.
-  claim every name: Text, address: Int {
-    if @is_in(:base, name, address) {
-      @memory.byte(:base, address) is not none and not @memory.is_data(address)
-    }
-  }
+  claim maps_its_routines(@memory, @layout, :base)
+  claim maps_its_routines(@memory, @layout, :patched)
 
-  // The views differ only inside the routines in `changed`, and in every one of those.
-  claim every address: Int {
-    @memory.views_agree(address) or any name: Text { @is_in(:base, name, address) }
-  }
-
+  // `changed` is right about every routine that the base view has.
   claim every name: Text {
     if @layout.base.named(name) is some(id) { @changed.has(id) == @is_changed(name) }
   }
@@ -77,7 +69,9 @@ pub type Machine {
   claim every pub method except [confirm] { old @stage is :confirmed or @stage is not :confirmed }
 
   // Only the supervisor's calls move an update along.
-  claim every pub method except [begin, confirm, roll_back, finish] { @stage == old @stage }
+  claim every pub method except [begin, begin_entries, confirm, roll_back, finish] {
+    @stage == old @stage
+  }
 
   // Only `spawn` starts a task, and only `exit` ends one.
   claim every pub method except [spawn, exit] {
@@ -108,7 +102,7 @@ pub type Machine {
   }
 
   // A holdout keeps its reason until it reports again, or the update changes direction.
-  claim every pub method except [begin, checkpoint, roll_back] {
+  claim every pub method except [begin, begin_entries, checkpoint, roll_back] {
     every task: TaskId {
       if @is_holdout(task) { @reason_for(task) == (old self).reason_for(task) }
     }
@@ -126,8 +120,8 @@ pub type Machine {
     every address: Int { @is_data(address) == (old self).is_data(address) }
   }
 
-  // Only `map_data` and `load` map a page, and nothing unmaps one, so a wild address stays a fault.
-  claim every pub method except [map_data, load] {
+  // No other call maps a page or unmaps one, so a wild address stays a fault.
+  claim every pub method except [map_data, load, begin_entries, finish] {
     every view: View, address: Int {
       (@byte(view, address) is none) == ((old self).byte(view, address) is none)
     }
@@ -136,9 +130,23 @@ pub type Machine {
   // A machine keeps the size that it was made with.
   claim every pub method { @memory.page_count() == (old @memory).page_count() }
 
-  // Only `load` changes which routines there are, or where.
-  claim every pub method except [load] {
-    every view: View, name: Text { @room_of(view, name) == (old self).room_of(view, name) }
+  // Only `load` and `finish` change which routines the base view has, or where.
+  claim every pub method except [finish, load] {
+    every name: Text { @room_of(:base, name) == (old self).room_of(:base, name) }
+  }
+
+  // Only they and `begin_entries` do so for the patched view.
+  claim every pub method except [begin_entries, finish, load] {
+    every name: Text {
+      @room_of(:patched, name) == (old self).room_of(:patched, name)
+    }
+  }
+
+  // Only `load` and `finish` change which code pages the base view has.
+  claim every pub method except [finish, load] {
+    every address: Int {
+      @is_data(address) or @byte(:base, address) == (old self).byte(:base, address)
+    }
   }
 
   // Only `finish` takes old code away. `load` fills a gap in it, when there's no update.

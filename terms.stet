@@ -41,6 +41,20 @@ pub spec fn Machine.is_in(self, view: View, name: Str, address: Int) -> Bool {
   @layout.is_in(view, name, address)
 }
 
+// Whether a view has code on just the pages that its rooms touch, and zeros outside those rooms.
+// Every room is on code pages, so no task can write to it.
+spec fn maps_its_routines(pages: Memory, rooms: Layout, view: View) -> Bool {
+  (every name: Text, at: Int {
+    if rooms.is_in(view, name, at) { pages.byte(view, at) is not none and not pages.is_data(at) }
+  })
+    and every at: Int {
+      pages.is_data(at)
+        or rooms.name_at(view, at) is not none
+        or pages.byte(view, at)
+          == if any name: Text { rooms.is_near(view, name, at) } { 0 } else { none }
+    }
+}
+
 // Whether a routine is in just one view, or its address, its room or its bytes differ.
 pub spec fn Machine.is_changed(self, name: Str) -> Bool {
   @room_of(:base, name) != @room_of(:patched, name) or any address: Int {
@@ -86,6 +100,67 @@ pub spec fn Machine.shows(self, change: Change) -> Bool {
 // Whether an address is in one of the routines that a patch names.
 pub spec fn Machine.is_listed(self, patch: [Change], address: Int) -> Bool {
   any change in patch { @is_in(:base, change.routine, address) }
+}
+
+// The room that a request asks for its routine.
+spec fn Machine.room_asked(self, request: Request) -> Room? {
+  match request.action {
+    :change => @room_of(:base, request.name)
+    :add(room) | :move(room) => room
+    :remove => none
+  }
+}
+
+// Whether a request would be right by itself, if there were no other routines in the way.
+spec fn Machine.allows(self, request: Request) -> Bool {
+  (@room_of(:base, request.name) is none) == (request.action is :add(_))
+    and if @room_asked(request) is some(room) {
+      request.code.size <= room.size
+        and @memory.has_room(room.address, room.size)
+        and every at in room.address..room.address + room.size { not @is_data(at) }
+    }
+}
+
+// The room that a routine would have after a patch.
+spec fn Machine.room_after(self, patch: [Request], name: Str) -> Room? {
+  if patch.find_where(request => request.name == name) is some(i) {
+    @room_asked(patch[i])
+  } else {
+    @room_of(:base, name)
+  }
+}
+
+// Whether a request would leave its routine with the same address, room and bytes.
+spec fn Machine.is_idle_request(self, request: Request) -> Bool {
+  @room_asked(request) is some(room)
+    and @room_of(:base, request.name) == room
+    and @memory.holds(:base, room.address, request.code, room.size)
+}
+
+// Whether a patch can begin.
+spec fn Machine.accepts(self, patch: [Request]) -> Bool {
+  @stage is :idle
+    and (every i, request in patch {
+      @allows(request) and every j in 0..i { patch[j].name != request.name }
+    })
+    and (every one: Text, other: Text {
+      one == other or are_apart(@room_after(patch, one), @room_after(patch, other))
+    })
+    and any request in patch { not @is_idle_request(request) }
+}
+
+// Whether the patched view has the rooms and the code that a patch asks for, and every routine that
+// it doesn't name is as the base view has it.
+spec fn Machine.carries_out(self, patch: [Request]) -> Bool {
+  (every request in patch {
+    @room_of(:patched, request.name) == @room_asked(request)
+      and if @room_asked(request) is some(room) {
+        @memory.holds(:patched, room.address, request.code, room.size)
+      }
+  })
+    and every name: Text {
+      not @is_changed(name) or any request in patch { request.name == name }
+    }
 }
 
 // A task's name, or none if it isn't alive.

@@ -1,5 +1,4 @@
-// The life of an update: preparing the patched view, moving tasks across, and freeing the pages
-// that they left.
+// The life of an update once it has begun: moving tasks across, and freeing what they left.
 
 part of livepatch
 
@@ -8,86 +7,6 @@ pub type Stage =
   | trial  // Tasks are moving to the patched view, and the supervisor hasn't decided about it.
   | confirmed  // Tasks are moving to the patched view, for good.
   | rolling_back  // Tasks are moving back to the base view, for good.
-
-// New code for one routine. If it's shorter than the routine's room, the rest becomes zeros.
-pub data Change { routine: Text, code: List<u8> }
-
-pub type PatchError =
-  | update_in_progress
-  | no_such_routine(Text)
-  | listed_twice(Text)
-  | too_large(Text, Int)  // The number is the routine's room, in bytes.
-  | changes_nothing
-
-PatchError is Shown {
-  fn text(self) -> Text {
-    match self {
-      :update_in_progress => "the last update hasn't finished"
-      :no_such_routine(name) => "there's no routine named {name}"
-      :listed_twice(name) => "the patch has {name} twice"
-      :too_large(name, room) => "the new code for {name} doesn't fit in its {room} bytes"
-      :changes_nothing => "the patch has the same code as the machine"
-    }
-  }
-}
-
-// Prepares the patched view. No task sees it until that task reaches a safe checkpoint.
-// A routine whose bytes stay the same doesn't count as changed, so a patch may list every routine.
-pub fn Machine.begin(edit self, patch: [Change]) fails PatchError {
-  claim succeeds
-    == (old @stage is :idle
-      and (old self).fits(patch)
-      and any change in patch { not (old self).shows(change) })
-
-  claim if succeeds {
-    every address: Int { @memory.views_agree(address) or @is_listed(patch, address) }
-  }
-
-  claim if succeeds {
-    @stage is :trial and every change in patch { @shows(change) }
-  }
-
-  claim if succeeds {
-    every task: TaskId { @reason_for(task) is :no_checkpoint }
-  }
-
-  claim every task: TaskId, address: Int { @seen(task, address) == (old self).seen(task, address) }
-  claim if fails { identical(self, old self) }
-
-  if @stage is not :idle { fail :update_in_progress }
-  ids = @resolve(patch)
-  for position, change in patch {
-    id = ids[position]
-    routine = @layout.base.get(id)
-    size = routine.end - routine.start
-    if not @memory.has_code(routine.start, change.code, size) { @changed.add(id) }
-    @memory.patch_code(routine.start, change.code, size)
-  }
-
-  if not @memory.has_patch() { fail :changes_nothing }
-  @stage = :trial
-  @tasks.turn_around()
-}
-
-// Checks a whole patch before any of it is applied, and returns the id of each change's routine.
-fn Machine.resolve(self, patch: [Change]) -> List<Size> fails PatchError {
-  claim succeeds == @fits(patch)
-  claim if succeeds {
-    result.size == patch.size
-      and every i, change in patch { @layout.base.named(change.routine) == result[i] }
-  }
-
-  var ids = List<Size>(), seen = Set<Size>()
-  for change in patch {
-    id = @layout.base.named(change.routine) else fail :no_such_routine(change.routine)
-    if not seen.add(id) { fail :listed_twice(change.routine) }
-    room = @layout.base.get(id).end - @layout.base.get(id).start
-    if change.code.size > room { fail :too_large(change.routine, room) }
-    ids.push(id)
-  }
-
-  ids
-}
 
 pub type Outcome =
   | settled   // The task was already in the view that it should be in.
@@ -117,13 +36,16 @@ pub fn Machine.checkpoint(edit self, task: TaskId, pc: Int, return_addresses: [I
   claim identical(@memory, was.memory) and @stage == was.stage
   claim if fails { identical(self, old self) }
 
-  // The harm that a switch could do: no routine on the stack has a byte change under the task.
+  // The harm that a switch could do: no routine on the stack moves, or has a byte change, under
+  // the task.
   claim every name: Text, at: Int {
     if was.view(task) is some(view)
         and was.is_in(view, name, at)
         and (was.is_in(view, name, pc)
           or any address in return_addresses { was.is_in(view, name, address - 1) }) {
       @seen(task, at) == was.seen(task, at)
+        and @view(task) is some(now)
+        and @room_of(now, name) == was.room_of(view, name)
     }
   }
 
@@ -261,7 +183,8 @@ pub fn Machine.roll_back(edit self) fails UpdateError {
 }
 
 // Ends an update that's been decided and has no holdouts, and returns how many pages that freed.
-// The view that the tasks are in becomes the base.
+// The view that the tasks are in becomes the base, and the names and addresses that only the other
+// had can be used again.
 //
 // The last task's checkpoint doesn't do this, since that task's switch would then take longer for a
 // larger patch.
@@ -284,6 +207,13 @@ pub fn Machine.finish(edit self) -> Size fails UpdateError {
     every view: View, address: Int {
       @byte(view, address)
         == was.byte(if was.stage is :confirmed { :patched } else { :base }, address)
+    }
+  }
+
+  claim if succeeds {
+    every view: View, name: Text {
+      @room_of(view, name)
+        == was.room_of(if was.stage is :confirmed { :patched } else { :base }, name)
     }
   }
 
