@@ -1,29 +1,9 @@
 // Patches that add, move and remove routines.
 import livepatch {
-  Change, Entry, Fault, LoadError, Machine, MapError, PatchError, Placement, PlacementError, Reason,
-  Room, TaskId,
+  Change, Entry, Fault, LoadError, Machine, MapError, PatchError, PlacementError, Reason, Room,
+  TaskId,
 }
-import ./plant { bytes_in }
-
-// No routine has spare room, and 3 pages are in use.
-pub fn packed() -> (Machine, TaskId) {
-  var machine = Machine.new(0x1_0000)
-  machine.load("main", 0x1000, [1, 1, 1, 1])
-  machine.load("weld", 0x1004, [2, 2])
-  machine.load("paint", 0x1006, [3, 3])
-  machine.load("log", 0x2000, [4, 4])
-  machine.map_data(0x8000, 0x1000)
-  arm = machine.spawn("arm")
-  (machine, arm)
-}
-
-pub fn add(routine: Str, address: Int, code: [u8], spare: Size = 0) -> Entry {
-  :add(Placement { routine, address, code, spare })
-}
-
-pub fn move(routine: Str, address: Int, code: [u8], spare: Size = 0) -> Entry {
-  :move(Placement { routine, address, code, spare })
-}
+import ./plant { add, bytes_in, move, packed }
 
 fn the_fix() -> List<Entry> { [move("weld", 0x3000, [9, 9, 9]), add("clamp", 0x3010, [7])] }
 
@@ -114,21 +94,25 @@ fn refusal_of(entry: Entry) -> Text {
 }
 
 test refusal_of {
-  add("x", 0x8000, [1])                                    => "the room for x touches the data page at address 32768"
-  add("x", 0xffff, [1, 1])                                 => "the room for x isn't inside the machine's memory"
-  add("x", 0x4000, [])                                     => "the room for x has to be at least 1 byte"
-  add("x", 0x3002, [1])                                    => "x would overlap weld"
-  add("log", 0x4000, [1])                                  => "there's already a routine named log"
-  Entry.remove("x")                                        => "there's no routine named x"
-  Entry.remove("weld")                                     => "the patch has weld twice"
-  move("clamp", 0x4000, [1])                               => "the patch has clamp twice"
-  move("x", 0x4000, [1])                                   => "there's no routine named x"
-  move("log", 0x7fff, [1], spare: 1)                       => "the room for log touches the data page at address 32768"
-  move("log", -1, [1])                                     => "the room for log isn't inside the machine's memory"
-  add("x", Int.max_value(), [1], spare: 1 << 56)           => "the room for x isn't inside the machine's memory"
-  Entry.change(Change { routine: "log", code: [1, 1, 1] }) => "the new code for log doesn't fit in its 2 bytes"
-  add("x", 0xffff, [], spare: 1)                           => "accepted"
+  add("x", 0x8000, [1])       => "the room for x touches the data page at address 32768"
+  add("x", 0xffff, [1, 1])    => "the room for x isn't inside the machine's memory"
+  add("x", 0x4000, [])        => "the room for x has to be at least 1 byte"
+  add("x", 0x3002, [1])       => "x would overlap weld"
+  add("log", 0x4000, [1])     => "there's already a routine named log"
+  Entry.remove("x")           => "there's no routine named x"
+  Entry.remove("weld")        => "the patch has weld twice"
+  move("clamp", 0x4000, [1])  => "the patch has clamp twice"
+  move("x", 0x4000, [1])      => "there's no routine named x"
+  move("log", 0x7fff, [1], 1) => "the room for log touches the data page at address 32768"
+  move("log", -1, [1])        => "the room for log isn't inside the machine's memory"
+  add("x", 0xffff, [], 1)     => "accepted"
 }
+
+expect refusal_of(add("x", Int.max_value(), [1], spare: 1 << 56))
+  == "the room for x isn't inside the machine's memory"
+
+expect refusal_of(:change(Change { routine: "log", code: [1, 1, 1] }))
+  == "the new code for log doesn't fit in its 2 bytes"
 
 test "a routine that only gains spare room has changed, though no page has" {
   var (machine, arm) = packed()

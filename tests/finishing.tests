@@ -1,6 +1,6 @@
 import bytes
-import livepatch { Change, Holdout, Machine, UpdateError, View, page_size }
-import ./plant { bytes_in, main_loop, new_weld, paint, plant, weld }
+import livepatch { Change, Entry, Holdout, Machine, TaskId, UpdateError, View, page_size }
+import ./plant { add, bytes_in, main_loop, new_weld, packed, paint, plant, weld }
 
 test "old pages outlast the last task until the patch is confirmed" {
   var machine = plant()
@@ -91,9 +91,11 @@ test "the next update starts from the last, and forgets what that changed" {
 }
 
 // Unlike `pages_in_use`, this counts all that the machine holds, in the page table or not.
-fn pages_held(machine: Machine) -> Int {
-  (bytes.memory_size(machine) else panic("a machine can be measured")) / page_size
+fn bytes_held(machine: Machine) -> Int {
+  bytes.memory_size(machine) else panic("a machine can be measured")
 }
+
+fn pages_held(machine: Machine) -> Int { bytes_held(machine) / page_size }
 
 test "a machine holds the old pages until finish, and not after" {
   var machine = plant()
@@ -109,4 +111,51 @@ test "a machine holds the old pages until finish, and not after" {
     _ = machine.finish()
     expect pages_held(machine) == before
   }
+}
+
+fn Machine.update(edit self, arm: TaskId, patch: [Entry], keeps_patch: Bool = true) {
+  @begin_entries(patch)
+  expect @checkpoint(arm, 0x1002, []) == :switched
+  if keeps_patch { @confirm() } else { @roll_back() }
+  _ = @checkpoint(arm, 0x1002, [])
+  _ = @finish()
+}
+
+test "a machine that keeps adding and removing routines doesn't keep growing" {
+  set_time_limit(120s)
+  var (machine, arm) = packed()
+  var early = 0
+  for round in 0..100_000 {
+    if round == 100 { early = bytes_held(machine) }
+    machine.update(arm, [add("helper {round}", 0x4000, [7])])
+    machine.update(arm, [:remove("helper {round}")])
+  }
+
+  expect machine.pages_in_use() == 3 and bytes_held(machine) <= early
+}
+
+// The index of routines keeps 24 bytes for each page up to the highest that has had code, and a
+// list may reserve as much again. So that's all that a helper can leave behind as it climbs.
+test "a page that has lost its routines keeps nothing but its place in the index" {
+  var machine = Machine.new(1000 * page_size)
+  machine.load("main", 0x1000, [1, 1, 1, 1])
+  arm = machine.spawn("arm")
+  climbs = each(false, true)
+  var early = 0
+  for n in 2..1000 {
+    if n == 10 { early = bytes_held(machine) }
+    machine.update(arm, [add("helper", (if climbs { n } else { 1001 - n }) * page_size, [7])])
+    machine.update(arm, [:remove("helper")])
+  }
+
+  expect bytes_held(machine) <= early + if climbs { 2 * 24 * 1000 } else { 0 }
+}
+
+test "a large patch that's rolled back holds no memory afterwards" {
+  var (machine, arm) = packed()
+  machine.update(arm, [add("first", 0x4000, [7])], keeps_patch: false)
+  before = bytes_held(machine)
+  patch = List.filled_by(0x7000, n => add("helper {n}", 0x9000 + n, [7]))
+  machine.update(arm, patch, keeps_patch: false)
+  expect pages_held(machine) == before / page_size
 }

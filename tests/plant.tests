@@ -1,5 +1,5 @@
-// A small machine that the other tests share. They see only what a user of the package does.
-import livepatch { Change, Machine, View }
+// Small machines that the other tests share. They see only what a user of the package does.
+import livepatch { Change, Entry, Machine, Placement, TaskId, View }
 
 pub const main_loop = 0x1000
 pub const weld = 0x1100
@@ -23,3 +23,23 @@ pub fn bytes_in(machine: Machine, view: View, address: Int, size: Size) -> List<
 }
 
 pub fn new_weld() -> List<Change> { [Change { routine: "weld", code: [9, 9] }] }
+
+// A machine with one task, whose routines have no spare room. 3 pages are in use.
+pub fn packed() -> (Machine, TaskId) {
+  var machine = Machine.new(0x1_0000)
+  machine.load("main", 0x1000, [1, 1, 1, 1])
+  machine.load("weld", 0x1004, [2, 2])
+  machine.load("paint", 0x1006, [3, 3])
+  machine.load("log", 0x2000, [4, 4])
+  machine.map_data(0x8000, 0x1000)
+  arm = machine.spawn("arm")
+  (machine, arm)
+}
+
+pub fn add(routine: Str, address: Int, code: [u8], spare: Size = 0) -> Entry {
+  :add(Placement { routine, address, code, spare })
+}
+
+pub fn move(routine: Str, address: Int, code: [u8], spare: Size = 0) -> Entry {
+  :move(Placement { routine, address, code, spare })
+}

@@ -1,5 +1,6 @@
-import livepatch { Change, Machine, MapError, page_size }
+import livepatch { Change, Machine, MapError, PatchError, page_size }
 import tasks
+import ./plant { add, move }
 
 test "a routine whose room runs into data is refused, however large that room is" {
   size = 1 << 30
@@ -38,5 +39,27 @@ test "no refusal takes memory for the size that was asked for" (a: Region, b: Re
     var machine = machine_with(obstacle, end - page_size)
     expect machine.load("new", start, [1], spare: end - start - 1) fails _
     expect machine.map_data(start, end - start) fails _
+    expect machine.begin_entries([add("new", start, [1], spare: end - start - 1)]) fails _
+  })
+}
+
+test "nor does a large room that's fine, in a patch that's refused for another entry" {
+  tasks.isolated(limits: tasks.Limits { memory: region / 2 }, () => {
+    var machine = machine_with(:routine, 0)
+    large = move("old", region, [1], spare: 14 * region)
+    bad = each(add("new", 15 * region, [1]), add("new", 0, []), add("old", 0, [1]))
+    expect machine.begin_entries([large, bad]) fails _
+  })
+}
+
+test "nor does a large room that's the same as before" {
+  tasks.isolated(limits: tasks.Limits { memory: 3 * region / 2 }, () => {
+    var machine = Machine.new(region)
+    machine.begin_entries([add("large", 0, [1], spare: region - 1)])
+    machine.confirm()
+    _ = machine.finish()
+    expect machine.begin_entries([
+      move("large", 0, [1], spare: region - 1),
+    ]) fails PatchError.changes_nothing
   })
 }

@@ -108,3 +108,20 @@ test "a task that exits no longer holds up the update" {
   expect machine.checkpoint(task, main_loop, []) fails NoSuchTask {}
   expect machine.holdout_count() == 0
 }
+
+// It wouldn't build if Change had another field, or `begin` another way to fail.
+test "a caller that names every field of a change, and every error, still works" {
+  var machine = plant()
+  Change { routine, code } = new_weld()[0]
+  machine.begin([Change { routine, code }]) catch error {
+    match error {
+      :update_in_progress
+        | :no_such_routine(_)
+        | :listed_twice(_)
+        | :too_large(_, _)
+        | :changes_nothing => {}
+    }
+  }
+
+  expect machine.stage == :trial
+}
