@@ -2,7 +2,7 @@
 //
 // Several machines are patched in turn, and all stay alive. If each update's pages are freed, the
 // next one reuses them, and the peak stays where the first update left it.
-import livepatch { Change, Machine }
+import livepatch { Change, Machine, Placement }
 import unix { Process }
 
 const code_size = 8 << 20
@@ -14,9 +14,15 @@ fn peak_bytes() -> Int {
   peak
 }
 
-fn loaded_machine(code: [u8]) -> Machine {
+// The code comes from a patch, since `load` makes a passing copy of it. That would raise the peak
+// by as much as an update does, and hide the first one.
+fn loaded_machine() -> Machine {
   var machine = Machine.new(code_size)
-  machine.load("all", 0, code)
+  machine.begin_entries([
+    :add(Placement { routine: "all", address: 0, code: [255], spare: code_size - 1 }),
+  ])
+  machine.confirm()
+  _ = machine.finish()
   machine
 }
 
@@ -28,12 +34,12 @@ fn update(edit machine: Machine, patch: [Change], keeps_patch: Bool) {
 
 fn main() -> u8 {
   var patch = [Change { routine: "all", code: List.filled(code_size, u8(255)) }]
-  var machines = List.filled_by(machine_count, _ => loaded_machine(patch[0].code))
+  var machines = List.filled_by(machine_count, _ => loaded_machine())
   loaded = peak_bytes()
 
   var after_first = 0
   for round in 0..rounds {
-    patch[0].code.fill(u8(round))
+    patch[0].code.fill(u8(round + 1))
     for edit machine in machines {
       update(edit machine, patch, keeps_patch: round % 2 == 0)
       if after_first == 0 { after_first = peak_bytes() }

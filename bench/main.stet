@@ -1,5 +1,5 @@
 // Times each call on a small machine and on a large one, and checks the answers as it goes.
-import livepatch { Change, Machine, Outcome, TaskId, page_size }
+import livepatch { Change, Entry, Machine, Outcome, Placement, TaskId, page_size }
 
 const routine_size = 256
 const depth = 16
@@ -89,6 +89,39 @@ fn measure(routine_count: Int, task_count: Int) {
   forked = machine.pages_in_use() - pages
   time("finish, for each page freed", forked, () => insist(machine.finish() == forked))
   insist(machine.pages_in_use() == pages)
+
+  for task in tasks { machine.exit(task) }
+  relocate(edit machine, routine_count, data + 16 * page_size)
+  insist(machine.pages_in_use() == 16)
+}
+
+// Moves every routine up to `base`, in a scattered order, and then removes them all.
+fn relocate(edit machine: Machine, routine_count: Int, base: Int) {
+  moves = List.filled_by(routine_count, n => {
+    number = scattered(n, routine_count)
+    Entry.move(Placement {
+      routine: "r{number}",
+      address: base + number * routine_size,
+      code: [3],
+      spare: routine_size - 1,
+    })
+  })
+
+  time("begin, for each moved routine", routine_count, () => machine.begin_entries(moves))
+  time("routine_at, of a moved routine", routine_count, () => {
+    for n in 0..routine_count {
+      number = scattered(n, routine_count)
+      insist(machine.routine_at(:patched, base + number * routine_size) == "r{number}")
+    }
+  })
+
+  machine.confirm()
+  time("finish, for each moved routine", routine_count, () => insist(machine.finish() > 0))
+
+  removals = List.filled_by(routine_count, n => Entry.remove("r{n}"))
+  time("begin, for each removed routine", routine_count, () => machine.begin_entries(removals))
+  machine.confirm()
+  time("finish, for each removed routine", routine_count, () => insist(machine.finish() > 0))
 }
 
 fn main() {

@@ -16,7 +16,7 @@ work_of() {
 }
 
 # Prints the work of an update up to the end of a phase.
-work_until() { work_of "run_until(:$1, :$2, $3)"; }
+work_until() { work_of "run_until(:$1, $2, $3)"; }
 
 # Prints how many checkpoints a phase has, on a machine of some size.
 checkpoints_in() {
@@ -28,15 +28,16 @@ checkpoints_in() {
   esac
 }
 
-for stage in trial confirmed rolling_back; do
-  small_before=$(work_until prepare $stage $small)
-  large_before=$(work_until prepare $stage $large)
+for update in ":trial, :in_place" ":confirmed, :in_place" ":rolling_back, :in_place" \
+    ":trial, :relocating" ":rolling_back, :relocating"; do
+  small_before=$(work_until prepare "$update" $small)
+  large_before=$(work_until prepare "$update" $large)
   for phase in switch_first hold_first hold_rest switch_held switch_middle switch_last settle_all; do
-    small_after=$(work_until $phase $stage $small)
-    large_after=$(work_until $phase $stage $large)
+    small_after=$(work_until $phase "$update" $small)
+    large_after=$(work_until $phase "$update" $large)
     small_each=$(((small_after - small_before) / $(checkpoints_in $phase $small)))
     large_each=$(((large_after - large_before) / $(checkpoints_in $phase $large)))
-    echo "$stage, $phase: $small_each units each at size $small, and $large_each at size $large"
+    echo "$update, $phase: $small_each units each at size $small, and $large_each at size $large"
     if [ $large_each -le 0 ]; then echo "No work was counted."; exit 1; fi
     if [ $large_each -gt $small_each ]; then echo "That isn't constant time."; exit 1; fi
     small_before=$small_after

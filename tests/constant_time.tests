@@ -1,5 +1,6 @@
 // The checkpoints of one update, on a machine of any size. test/constant_time.sh counts their work.
-import livepatch { Change, Machine, Outcome, Stage, TaskId, page_size }
+import livepatch { Change, Entry, Machine, Outcome, Stage, TaskId, page_size }
+import ./plant { add, move }
 
 // The parts of the update, in order.
 type Phase =
@@ -16,14 +17,23 @@ fn Machine.check_in(edit self, tasks: [TaskId], pc: Int, returns: [Int], expecte
   for task in tasks { expect @checkpoint(task, pc, returns) == expected }
 }
 
+// What the patch does to each routine that it changes.
+type Kind = in_place | relocating
+
+fn entries_for(kind: Kind, n: Int) -> List<Entry> {
+  if kind is :in_place { return [:change(Change { routine: "r{n}", code: [2] })] }
+  if n % 2 == 1 { return [move("r{n}", n * page_size, [2, 2, 2])] }
+  [:remove("r{n}"), add("new {n}", n * page_size, [2])]
+}
+
 // Runs each phase up to `last`. There are `size` tasks, routines and data pages, and as many tasks
 // that have exited. Each routine has a page, and the patch changes all but the two in the middle.
-fn run_until(last: Phase, stage: Stage, size: Size) {
-  var machine = Machine.new(2 * size * page_size), patch = List<Change>()
+fn run_until(last: Phase, stage: Stage, kind: Kind, size: Size) {
+  var machine = Machine.new(2 * size * page_size), patch = List<Entry>()
   machine.map_data(size * page_size, size * page_size)
   for n in 0..size {
     machine.load("r{n}", n * page_size, [1, 1])
-    if n / 2 != size / 4 { patch.push(Change { routine: "r{n}", code: [2] }) }
+    if n / 2 != size / 4 { patch += entries_for(kind, n) }
   }
 
   exited = List.filled_by(size, _ => machine.spawn("exited"))
@@ -33,7 +43,7 @@ fn run_until(last: Phase, stage: Stage, size: Size) {
   changed = (size - 1) * page_size
   safe = size / 2 * page_size
   returns = [safe + page_size + 1]
-  machine.begin(patch)
+  machine.begin_entries(patch)
   if stage is :confirmed { machine.confirm() }
   if stage is :rolling_back {
     machine.check_in(tasks, safe, returns, :switched)
@@ -55,7 +65,7 @@ fn run_until(last: Phase, stage: Stage, size: Size) {
 }
 
 test "each phase has the outcomes that it's named for" {
-  run_until(:settle_all, each(Stage.trial, :confirmed, :rolling_back), 8)
+  run_until(:settle_all, each(Stage.trial, :confirmed, :rolling_back), each(Kind.all), 8)
 }
 
 // Puts `crowd` routines on one page, and switches one task if `reports`. Its stack has `depth`

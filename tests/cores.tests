@@ -1,10 +1,11 @@
 // Real threads share a machine through a locked port.
 import cores
 import livepatch { Machine, TaskId, UpdateError }
-import ./plant { data, main_loop, new_weld, plant, weld }
+import ./plant { add, data, main_loop, move, new_weld, plant, weld }
 
 locked port Shared = Machine {
   begin,
+  begin_entries,
   checkpoint,
   confirm,
   exit,
@@ -12,7 +13,9 @@ locked port Shared = Machine {
   pages_in_use,
   read_u8,
   roll_back,
+  room_of,
   spawn,
+  view,
   write_u8,
 }
 
@@ -52,5 +55,37 @@ test "no task sees a mix of old and new code, whatever order the cores run in" {
     observer = Shared.spawn("observer")
     expect Shared.read_u8(observer, weld) == if keeps_patch { 9 } else { 2 }
     for core in 0..3 { expect Shared.read_u8(observer, data + core) == rounds }
+  })
+}
+
+// Finds weld afresh for each call, and stays in it for two checkpoints.
+fn follow_weld(task: TaskId) {
+  for _ in 0..rounds {
+    _ = Shared.checkpoint(task, main_loop, [])
+    view = Shared.view(task) else panic("the task is alive")
+    room = Shared.room_of(view, "weld") else panic("both views have weld")
+    for _ in 0..2 {
+      expect Shared.checkpoint(task, room.address + 1, [main_loop + 4]) != :switched
+      expect Shared.read_u8(task, room.address + 1) == if room.address == weld { 2 } else { 9 }
+    }
+  }
+
+  Shared.exit(task)
+}
+
+test "no task loses a routine that's moved, whatever order the cores run in" {
+  keeps_patch = each(false, true)
+  simulate(only: [], () => with Shared = plant() {
+    _ = cores.map([0, 1, 2, 3], core => {
+      if core < 3 {
+        follow_weld(Shared.spawn("arm"))
+      } else {
+        Shared.begin_entries([move("weld", 0x2000, [9, 9]), add("clamp", weld, [7, 7])])
+        if keeps_patch { Shared.confirm() } else { Shared.roll_back() }
+      }
+    })
+
+    expect Shared.finish() == if keeps_patch { 1 } else { 2 }
+    expect Shared.read_u8(Shared.spawn("observer"), weld) == if keeps_patch { 7 } else { 2 }
   })
 }
