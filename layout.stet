@@ -130,11 +130,24 @@ pub fn Layout.propose(edit self, take moves: Moves) fails Overlap {
 
   arrivals = in_order(moves)
   for i, arrival in arrivals {
+    invariant every j in 0..i {
+      every k in 0..j { arrivals[k].end <= arrivals[j].start }
+    }
+
+    invariant every j in 0..i {
+      is_clear_of_staying(@base, moves, arrivals[j].start, arrivals[j].end)
+    }
+
     if i > 0 and arrival.start < arrivals[i - 1].end {
+      prove not are_apart(
+        room_after(@base, moves, arrival.name),
+        room_after(@base, moves, arrivals[i - 1].name),
+      )
       fail Overlap { routine: arrival.name, other: arrivals[i - 1].name }
     }
 
     if staying_in(@base, moves, arrival.start, arrival.end) is some(other) {
+      prove not are_apart(room_after(@base, moves, arrival.name), room_after(@base, moves, other))
       fail Overlap { routine: arrival.name, other }
     }
   }
@@ -144,8 +157,24 @@ pub fn Layout.propose(edit self, take moves: Moves) fails Overlap {
 }
 
 fn in_order(moves: Moves) -> List<Routine> {
+  proved require every _, room in moves {
+    if room is some(new) { new.is_valid() }
+  }
+
+  claim lists(result, moves)
+  claim every i in 0..result.size {
+    every j in 0..i {
+      result[j].start <= result[i].start and result[j].name != result[i].name
+    }
+  }
+
   var arrivals = List<Routine>()
   for name, room in moves {
+    invariant every arrival in arrivals { not _rest.has(arrival.name) }
+    invariant every i in 0..arrivals.size {
+      every j in 0..i { arrivals[j].name != arrivals[i].name }
+    }
+
     if room is some(new) {
       arrivals.push(Routine { name, start: new.address, end: new.address + new.size })
     }
@@ -157,8 +186,17 @@ fn in_order(moves: Moves) -> List<Routine> {
 
 // Returns a routine that has any of the addresses from `start` up to `end`, and isn't in `moves`.
 fn staying_in(base: Routines, moves: Moves, start: Size, end: Size) -> Str? {
+  require start < end
+  claim if result is some(name) {
+    not moves.has(name) and base.room(name) is some(room) and not room.is_clear_of(start, end)
+  } else {
+    is_clear_of_staying(base, moves, start, end)
+  }
+
   var from = start
   while from < end {
+    invariant from == start or is_clear_of_staying(base, moves, start, from)
+
     routine = base.get(try base.overlapping(from, end))
     if not moves.has(routine.name) { return routine.name[..] }
     from = routine.end
@@ -167,8 +205,19 @@ fn staying_in(base: Routines, moves: Moves, start: Size, end: Size) -> Str? {
   none
 }
 
+spec fn is_clear_of_staying(base: Routines, moves: Moves, start: Int, end: Int) -> Bool {
+  every name: Text {
+    if not moves.has(name) and base.room(name) is some(room) { room.is_clear_of(start, end) }
+  }
+}
+
+// Whether a routine is in the same room in both views, or else in neither.
+pub spec fn Layout.stays(self, name: Str) -> Bool { @room(:base, name) == @room(:patched, name) }
+
 // Whether a page has a routine that's in the same room in both views.
 pub fn Layout.stays_on(self, page: Size) -> Bool {
+  claim result == any name: Text { @stays(name) and @is_near(:base, name, page * page_size) }
+
   staying_in(@base, @moves, page * page_size, (page + 1) * page_size) is not none
 }
 
@@ -178,8 +227,27 @@ pub fn Layout.keep_only(edit self, view: View) {
   claim every either: View, name: Text { @room(either, name) == (old self).room(view, name) }
 
   if view is :patched {
-    for name, _ in @moves { @base.remove(name) }
-    for arrival in @arrivals { @base.add(arrival.name, arrival.start, arrival.end) }
+    for name, _ in @moves {
+      invariant every other: Text {
+        @base.room(other)
+          == if @moves.has(other) and not _rest.has(other) { none } else { (old @base).room(other) }
+      }
+
+      @base.remove(name)
+    }
+
+    for position, arrival in @arrivals {
+      invariant every other: Text {
+        @base.room(other)
+          == if @moves.has(other) and not any i in 0..position { @arrivals[i].name == other } {
+            none
+          } else {
+            room_after(old @base, @moves, other)
+          }
+      }
+
+      @base.add(arrival.name, arrival.start, arrival.end)
+    }
   }
 
   @moves = Map()

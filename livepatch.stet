@@ -2,11 +2,12 @@
 
 pub module
 
-part patch, update, terms
+part patch, building, update, terms
+part proofs/patch, proofs/building, proofs/update
 
 import bitset { BitSet }
-import ./layout { Layout, Moves, Overlap, are_apart }
-import ./memory { Access, Memory }
+import ./layout { Layout, Moves, Overlap, are_apart, room_after }
+import ./memory { Access, Memory, touches_page_of }
 import ./roster { Blocker, Roster, Side }
 import ./routines
 
@@ -142,19 +143,11 @@ pub type Machine {
     }
   }
 
-  // Only `load` and `finish` change which code pages the base view has.
+  // Only `finish` takes old code away, and only it and `load`, which is refused during an update,
+  // change the base view's code or its code pages at all.
   claim every pub method except [finish, load] {
     every address: Int {
       @is_data(address) or @byte(:base, address) == (old self).byte(:base, address)
-    }
-  }
-
-  // Only `finish` takes old code away. `load` fills a gap in it, when there's no update.
-  claim every pub method except [finish, load] {
-    every address: Int {
-      (old self).byte(:base, address) is none
-        or (old self).is_data(address)
-        or @byte(:base, address) == (old self).byte(:base, address)
     }
   }
 

@@ -102,9 +102,11 @@ pub spec fn Memory.views_agree(self, address: Int) -> Bool {
 
 // Whether every page that has two frames needs them, because the views differ somewhere in it.
 pub spec fn Memory.copies_only_changes(self) -> Bool {
-  every number in @splits {
-    any address in number * page_size..(number + 1) * page_size { not @views_agree(address) }
-  }
+  every number in @splits { @differs_on(number) }
+}
+
+spec fn Memory.differs_on(self, number: Int) -> Bool {
+  any address in number * page_size..(number + 1) * page_size { not @views_agree(address) }
 }
 
 // How many pages' worth of bytes the page table holds.
@@ -366,7 +368,11 @@ pub fn Memory.share_equal_pages(edit self) {
   claim every view: View, at: Int { @byte(view, at) == (old self).byte(view, at) }
   claim @copies_only_changes()
 
-  for number in @splits {
+  for position, number in @splits {
+    invariant every i in 0..position {
+      if @pages[@splits[i]] is :forked(base, patched) { base.value != patched.value }
+    }
+
     if @pages[number] is :forked(base, patched) and base.value == patched.value {
       :forked(frame, _) = replace(edit @pages[number], :unmapped) else panic("it was just matched")
       @pages[number] = :code(frame)
@@ -374,6 +380,23 @@ pub fn Memory.share_equal_pages(edit self) {
   }
 
   @splits.retain(number => @pages[number].is_split())
+  prove @copies_only_changes() by {
+    prove every number in @splits { @differs_on(number) } by { split_page_differs(self, number) }
+  }
+}
+
+proof fn split_page_differs(pages: Memory, number: Size) {
+  require number < pages.pages.size and pages.pages[number].is_split()
+  require if pages.pages[number] is :forked(base, patched) { base.value != patched.value }
+  claim pages.differs_on(number)
+
+  if pages.pages[number] is :forked(base, patched) {
+    prove every i in 0..page_size {
+      pages.views_agree(number * page_size + i) == (base.value[i] == patched.value[i])
+    }
+  } else {
+    prove not pages.views_agree(number * page_size)
+  }
 }
 
 // Makes both views show what `view` does, and returns how many pages that freed.

@@ -1,4 +1,4 @@
-// What a patch is, and how it becomes the patched view.
+// What a patch is, and how it's checked and begun.
 
 part of livepatch
 
@@ -77,9 +77,12 @@ pub fn Machine.begin(edit self, patch: [Change]) fails PatchError {
   claim every task: TaskId, address: Int { @seen(task, address) == (old self).seen(task, address) }
   claim if fails { identical(self, old self) }
 
-  @start(patch.map(change => change.request())) catch PlacementError(_) {
-    panic("new code in place needs no new room")
-  }
+  spec was = old self
+  requests = patch.map(change => change.request())
+  proof in_place_is_accepted(was, patch, requests)
+  @start(requests) catch PlacementError(_) { panic("new code in place needs no new room") }
+  prove every name: Text { @room_of(:patched, name) == was.room_of(:base, name) }
+  proof same_rooms_differ_inside(self)
 }
 
 // Like `begin`, for a patch that may also add, move and remove routines. The order of its entries
@@ -93,6 +96,12 @@ pub fn Machine.begin_entries(edit self, patch: [Entry]) fails PatchError | Place
 
   claim succeeds == was.accepts(requests)
   claim if succeeds { @stage is :trial and @carries_out(requests) }
+
+  // The same in the entries' own words, in case a request misreads one.
+  claim if succeeds {
+    every entry in patch { @has_entry(entry) }
+  }
+
   claim if succeeds {
     every task: TaskId { @reason_for(task) is :no_checkpoint }
   }
@@ -125,26 +134,47 @@ fn Entry.request(self) -> Request {
 // its room in the patched view.
 data Step { name: Str, code: [u8], id: Size?, from: Room?, to: Room? }
 
-// The room that a step moves its routine out of, or removes it from.
-fn Step.vacated(self) -> Room? {
-  if @from == @to { none } else { @from }
-}
-
 fn Machine.start(edit self, patch: [Request]) fails PatchError | PlacementError {
+  spec was = old self
+
+  claim succeeds == was.accepts(patch)
+  claim if succeeds { @stage is :trial and @carries_out(patch) }
+  claim if succeeds {
+    every task: TaskId { @reason_for(task) is :no_checkpoint }
+  }
+
+  claim every task: TaskId {
+    @view(task) == was.view(task)
+      and @name_of(task) == was.name_of(task)
+      and @has_exited(task) == was.has_exited(task)
+  }
+
+  claim identical(@layout.base, was.layout.base) and keeps_base(@memory, was.memory)
+  claim if fails { identical(self, old self) }
+
   if @stage is not :idle { fail PatchError.update_in_progress }
   steps = @resolve(patch)
+  prove has_distinct_names(steps) and has_sound_rooms(steps, @memory) by {
+    steps_are_sound(was, patch, steps)
+  }
+
   moves = moves_in(steps)
   changed = changed_by(steps, @memory)
+  proof steps_match_patch(was, patch, steps, moves, changed)
   if moves.is_empty() and changed.is_empty() { fail PatchError.changes_nothing }
   @layout.propose(moves) catch Overlap { routine, other } {
     fail PlacementError.overlaps(routine, other)
   }
 
-  // Every old room is cleared before any new one is filled, so the order doesn't matter.
-  unmap_vacated(steps, @layout, edit @memory)
-  erase_vacated(steps, edit @memory)
-  fill_rooms(steps, edit @memory)
-  @memory.share_equal_pages()
+  prove every name: Text {
+    @layout.room(:base, name) == was.room_of(:base, name)
+      and @layout.room(:patched, name) == was.room_after(patch, name)
+  }
+
+  prove lead_to(steps, @layout)
+  prove maps_its_routines(@memory, @layout, :base)
+  build_view(steps, @layout, edit @memory)
+  proof changed_is_right(steps, @layout, was.memory, @memory, changed)
   @changed = changed
   @stage = :trial
   @tasks.turn_around()
@@ -153,9 +183,21 @@ fn Machine.start(edit self, patch: [Request]) fails PatchError | PlacementError 
 // Checks all of a patch but its overlaps, before any of it is applied.
 fn Machine.resolve(self, patch: [Request]) -> List<Step> fails PatchError | PlacementError {
   from patch
+  claim succeeds == @allows_each(patch)
+  claim if succeeds { @are_steps_for(result, patch) }
 
   var steps = List<Step>(), seen = Set<Text>()
-  for request in patch {
+  for position, request in patch {
+    invariant steps.size == position
+    invariant every i in 0..position { @is_step_for(steps[i], patch[i]) and @allows(patch[i]) }
+    invariant every name: Text {
+      seen.has(name) == any i in 0..position { patch[i].name == name }
+    }
+
+    invariant every i in 0..position {
+      every j in 0..i { patch[j].name != patch[i].name }
+    }
+
     if not seen.add(request.name) { fail PatchError.listed_twice(request.name) }
     steps.push(@step_for(request))
   }
@@ -165,8 +207,11 @@ fn Machine.resolve(self, patch: [Request]) -> List<Step> fails PatchError | Plac
 
 fn Machine.step_for(self, request: Request) -> Step fails PatchError | PlacementError {
   from request
+  claim succeeds == @allows(request)
+  claim if succeeds { @is_step_for(result, request) }
 
   Request { name, action, code } = request
+  proof room_holds_code(@memory, @layout, :base, name)
   id = @layout.base.named(name)
   from = id.map(known => @layout.base.get(known).room())
   if action is :add(_) and id is not none { fail PlacementError.name_taken(name) }
@@ -186,6 +231,8 @@ fn Machine.step_for(self, request: Request) -> Step fails PatchError | Placement
 }
 
 fn Machine.check_room(self, name: Str, room: Room) fails PlacementError {
+  claim succeeds == can_hold_code(@memory, room)
+
   {
     @memory.check_range(room.address, room.size)
     @memory.check_no_data(room.address, room.size)
@@ -200,6 +247,9 @@ fn Machine.check_room(self, name: Str, room: Room) fails PlacementError {
 }
 
 fn moves_in(steps: [Step]) -> Moves {
+  proved require has_distinct_names(steps)
+  claim are_moves_in(result, steps)
+
   var moves: Moves = Map()
   for step in steps {
     if step.from != step.to { moves[step.name] = step.to }
@@ -210,6 +260,9 @@ fn moves_in(steps: [Step]) -> Moves {
 
 // Returns the ids of the base view's routines that some steps would change, move or remove.
 fn changed_by(steps: [Step], pages: Memory) -> BitSet {
+  proved require has_sound_rooms(steps, pages)
+  claim are_changed_by(result, steps, pages)
+
   var changed = BitSet.new()
   for step in steps {
     if step.id is some(id) and step.from is some(room) {
@@ -220,36 +273,4 @@ fn changed_by(steps: [Step], pages: Memory) -> BitSet {
   }
 
   changed
-}
-
-// Takes each page out of the patched view that all of its routines have left.
-fn unmap_vacated(steps: [Step], rooms: Layout, edit pages: Memory) {
-  for page in vacated_pages(steps) {
-    if not rooms.stays_on(page) { pages.unmap_patched(page) }
-  }
-}
-
-fn vacated_pages(steps: [Step]) -> Set<Size> {
-  var touched = Set<Size>()
-  for step in steps {
-    if step.vacated() is some(room) {
-      for page in room.address / page_size..(room.address + room.size).ceil_div(page_size) {
-        touched.add(page)
-      }
-    }
-  }
-
-  touched
-}
-
-fn erase_vacated(steps: [Step], edit pages: Memory) {
-  for step in steps {
-    if step.vacated() is some(room) { pages.erase(room.address, room.size) }
-  }
-}
-
-fn fill_rooms(steps: [Step], edit pages: Memory) {
-  for step in steps {
-    if step.to is some(room) { pages.patch_code(room.address, step.code, room.size) }
-  }
 }

@@ -10,8 +10,8 @@ pub data Room { address: Int, size: Int }
 
 pub fn Routine.room(self) -> Room { Room { address: @start, size: @end - @start } }
 
-// Whether a room has at least a byte, and bounds that a routine could have.
-pub spec fn Room.is_valid(self) -> Bool { 0 <= @address < @address + @size <= 1 << 56 }
+// Whether a room has at least a byte, and no negative address.
+pub spec fn Room.is_valid(self) -> Bool { 0 <= @address < @address + @size }
 
 pub spec fn Room.has(self, at: Int) -> Bool { @address <= at < @address + @size }
 
@@ -159,15 +159,61 @@ pub fn Routines.add(edit self, name: Str, start: Size, end: Size) {
     @all.size - 1
   }
 
+  routine = Routine { name, start, end }
+  spec after = @all.with_item_at(id, routine)
   end_page = end.ceil_div(page_size)
   @by_page.grow_to(end_page, [])
+  prove every slot in @all {
+    if slot is some(other) { other.is_clear_of(start, end) }
+  }
+
+  prove every number, spans in @by_page { is_index_of(spans, number, @all) }
+  spec before = @by_page
   for page in start / page_size..end_page {
+    invariant @by_page.size == before.size
+    invariant every number, spans in @by_page {
+      if start / page_size <= number < page {
+        is_index_of(spans, number, after)
+      } else {
+        spans == before[number]
+      }
+    }
+
     edit spans = @by_page[page]
-    spans.insert(first_ending_after(spans, start), Span { start, end, id })
+    position = first_ending_after(spans, start)
+    proof inserting_keeps_index(spans, page, @all, id, routine, position)
+    spans.insert(position, Span { start, end, id })
   }
 
   @by_name[name] = id
-  @all[id] = Routine { name, start, end }
+  @all[id] = routine
+}
+
+proof fn inserting_keeps_index(
+  spans: [Span],
+  page: Int,
+  all: [Routine?],
+  id: Size,
+  new: Routine,
+  position: Int,
+) {
+  require is_index_of(spans, page, all) and id < all.size and all[id] is none
+  require new.start < new.end and new.touches(page)
+  require every slot in all {
+    if slot is some(other) {
+      other.start < other.end and other.is_clear_of(new.start, new.end)
+    }
+  }
+
+  require 0 <= position <= spans.size
+  require every i, span in spans { (span.end <= new.start) == (i < position) }
+
+  spec added = Span { start: new.start, end: new.end, id }
+  claim is_index_of(
+    spans[..position] + [added] + spans[position..],
+    page,
+    all.with_item_at(id, new),
+  )
 }
 
 // Frees a routine's name, id and addresses. It does nothing if no routine has that name.

@@ -45,20 +45,26 @@ pub spec fn Machine.is_in(self, view: View, name: Str, address: Int) -> Bool {
 // Every room is on code pages, so no task can write to it.
 spec fn maps_its_routines(pages: Memory, rooms: Layout, view: View) -> Bool {
   (every name: Text, at: Int {
-    if rooms.is_in(view, name, at) { pages.byte(view, at) is not none and not pages.is_data(at) }
+    if rooms.is_near(view, name, at) { pages.byte(view, at) is not none and not pages.is_data(at) }
   })
+    and (every at: Int {
+      if pages.byte(view, at) is not none and not pages.is_data(at) {
+        any name: Text { rooms.is_near(view, name, at) }
+      }
+    })
     and every at: Int {
-      pages.is_data(at)
-        or rooms.name_at(view, at) is not none
-        or pages.byte(view, at)
-          == if any name: Text { rooms.is_near(view, name, at) } { 0 } else { none }
+      if pages.byte(view, at) is some(byte) and byte != 0 and not pages.is_data(at) {
+        any name: Text { rooms.is_in(view, name, at) }
+      }
     }
 }
 
 // Whether a routine is in just one view, or its address, its room or its bytes differ.
-pub spec fn Machine.is_changed(self, name: Str) -> Bool {
-  @room_of(:base, name) != @room_of(:patched, name) or any address: Int {
-    @is_in(:base, name, address) and not @memory.views_agree(address)
+pub spec fn Machine.is_changed(self, name: Str) -> Bool { differs(@memory, @layout, name) }
+
+spec fn differs(pages: Memory, rooms: Layout, name: Str) -> Bool {
+  rooms.room(:base, name) != rooms.room(:patched, name) or any address: Int {
+    rooms.is_in(:base, name, address) and not pages.views_agree(address)
   }
 }
 
@@ -97,6 +103,24 @@ pub spec fn Machine.shows(self, change: Change) -> Bool {
     and @memory.holds(:patched, room.address, change.code, room.size)
 }
 
+// Whether the views differ as an entry says that they should, in the routine that it names.
+pub spec fn Machine.has_entry(self, entry: Entry) -> Bool {
+  match entry {
+    :change(change) =>
+      @shows(change) and @room_of(:patched, change.routine) == @room_of(:base, change.routine)
+    :add(new) => @has_placed(new) and @room_of(:base, new.routine) is none
+    :move(new) => @has_placed(new) and @room_of(:base, new.routine) is not none
+    :remove(name) => @room_of(:patched, name) is none and @room_of(:base, name) is not none
+  }
+}
+
+spec fn Machine.has_placed(self, new: Placement) -> Bool {
+  @room_of(:patched, new.routine) is some(room)
+    and room.address == new.address
+    and room.size == new.code.size + new.spare
+    and @memory.holds(:patched, room.address, new.code, room.size)
+}
+
 // Whether an address is in one of the routines that a patch names.
 pub spec fn Machine.is_listed(self, patch: [Change], address: Int) -> Bool {
   any change in patch { @is_in(:base, change.routine, address) }
@@ -115,10 +139,22 @@ spec fn Machine.room_asked(self, request: Request) -> Room? {
 spec fn Machine.allows(self, request: Request) -> Bool {
   (@room_of(:base, request.name) is none) == (request.action is :add(_))
     and if @room_asked(request) is some(room) {
-      request.code.size <= room.size
-        and @memory.has_room(room.address, room.size)
-        and every at in room.address..room.address + room.size { not @is_data(at) }
+      can_hold_code(@memory, room)
+        and if request.action is :change { request.code.size <= room.size }
     }
+}
+
+// Whether a room has at least a byte, is inside the machine, and touches no data.
+spec fn can_hold_code(pages: Memory, room: Room) -> Bool {
+  pages.has_room(room.address, room.size)
+    and every at in room.address..room.address + room.size { not pages.is_data(at) }
+}
+
+// Whether each request is right by itself, and names a different routine.
+spec fn Machine.allows_each(self, patch: [Request]) -> Bool {
+  every i, request in patch {
+    @allows(request) and every j in 0..i { patch[j].name != request.name }
+  }
 }
 
 // The room that a routine would have after a patch.
@@ -131,7 +167,7 @@ spec fn Machine.room_after(self, patch: [Request], name: Str) -> Room? {
 }
 
 // Whether a request would leave its routine with the same address, room and bytes.
-spec fn Machine.is_idle_request(self, request: Request) -> Bool {
+spec fn Machine.has_already(self, request: Request) -> Bool {
   @room_asked(request) is some(room)
     and @room_of(:base, request.name) == room
     and @memory.holds(:base, room.address, request.code, room.size)
@@ -140,13 +176,11 @@ spec fn Machine.is_idle_request(self, request: Request) -> Bool {
 // Whether a patch can begin.
 spec fn Machine.accepts(self, patch: [Request]) -> Bool {
   @stage is :idle
-    and (every i, request in patch {
-      @allows(request) and every j in 0..i { patch[j].name != request.name }
-    })
+    and @allows_each(patch)
     and (every one: Text, other: Text {
       one == other or are_apart(@room_after(patch, one), @room_after(patch, other))
     })
-    and any request in patch { not @is_idle_request(request) }
+    and any request in patch { not @has_already(request) }
 }
 
 // Whether the patched view has the rooms and the code that a patch asks for, and every routine that
@@ -169,14 +203,17 @@ pub spec fn Machine.name_of(self, task: TaskId) -> Text? { @tasks.name(task) }
 // The reason that `holdouts` gives for a task. The claims of the other calls say what that is.
 pub spec fn Machine.reason_for(self, task: TaskId) -> Reason {
   view = @view(task) else return :no_checkpoint
-  @reason(view, @tasks.blocker(task))
+  reason_in(@layout, view, @tasks.blocker(task))
 }
 
-// Whether a task's reason is true of a stack, as its own view has the routines, and is about the
-// outermost frame that isn't clear.
-pub spec fn Machine.explains(self, task: TaskId, pc: Int, return_addresses: [Int]) -> Bool {
-  view = @view(task) else return false
-  reason = @reason_for(task)
+// Whether a reason is true of a stack in a view, and is about the outermost frame that isn't clear.
+pub spec fn Machine.explains(
+  self,
+  view: View,
+  reason: Reason,
+  pc: Int,
+  return_addresses: [Int],
+) -> Bool {
   (any depth, address in return_addresses {
     @is_true_of(view, reason, address, address - 1)
       and every outer in 0..depth { @is_in_unchanged_routine(view, return_addresses[outer] - 1) }

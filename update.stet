@@ -31,7 +31,10 @@ pub fn Machine.checkpoint(edit self, task: TaskId, pc: Int, return_addresses: [I
 
   claim (@view(task) != was.view(task)) == (succeeds and result is :switched)
   claim every other: TaskId { other == task or @view(other) == was.view(other) }
-  claim if succeeds and result is :held { @explains(task, pc, return_addresses) }
+  claim if succeeds and result is :held {
+    @view(task) is some(view) and @explains(view, @reason_for(task), pc, return_addresses)
+  }
+
   claim every other: TaskId { other == task or @reason_for(other) == was.reason_for(other) }
   claim identical(@memory, was.memory) and @stage == was.stage
   claim if fails { identical(self, old self) }
@@ -55,7 +58,9 @@ pub fn Machine.checkpoint(edit self, task: TaskId, pc: Int, return_addresses: [I
 
   side = @tasks.side(task) else fail NoSuchTask {}
   if side == @tasks.target { return :settled }
+  proof unchanged_in_either_view(self)
   if @outermost_blocker(pc, return_addresses) is some(blocker) {
+    proof blocker_explains(self, blocker, pc, return_addresses)
     @tasks.hold(task, blocker)
     return :held
   }
@@ -66,6 +71,11 @@ pub fn Machine.checkpoint(edit self, task: TaskId, pc: Int, return_addresses: [I
 
 // The outermost frame is the one to report, since it's the last that the task will leave.
 fn Machine.outermost_blocker(self, pc: Int, return_addresses: [Int]) -> Blocker? {
+  claim (result is none)
+    == (@is_unchanged_at(pc)
+      and every address in return_addresses { @is_unchanged_at(address - 1) })
+  claim if result is some(blocker) { @is_outermost(blocker, pc, return_addresses) }
+
   for address in return_addresses {
     // A return address follows its call, so it's past the end of a routine that ends in one.
     executing = if address > 0 { address - 1 } else { -1 }
@@ -78,6 +88,8 @@ fn Machine.outermost_blocker(self, pc: Int, return_addresses: [Int]) -> Blocker?
 // A frame in no routine means that the stack can't be trusted, so it isn't safe. The base's table
 // serves for a task in either view, since a routine that hasn't changed is the same in both.
 inline fn Machine.is_safe(self, address: Int) -> Bool {
+  claim result == @is_unchanged_at(address)
+
   @layout.base.at(address) is some(id) and not @changed.has(id)
 }
 
@@ -119,13 +131,13 @@ pub fn Machine.holdouts(self) -> List<Holdout> {
   @tasks.stragglers().map(straggler => Holdout {
     task: straggler.id,
     name: straggler.name,
-    reason: @reason(left, straggler.blocker),
+    reason: reason_in(@layout, left, straggler.blocker),
   })
 }
 
-fn Machine.reason(self, view: View, blocker: Blocker?) -> Reason {
+fn reason_in(rooms: Layout, view: View, blocker: Blocker?) -> Reason {
   Blocker { address, executing } = blocker else return :no_checkpoint
-  name = @layout.name_at(view, executing) else return :unknown_address(address)
+  name = rooms.name_at(view, executing) else return :unknown_address(address)
   :inside(name, address)
 }
 
