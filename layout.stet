@@ -139,15 +139,10 @@ pub fn Layout.propose(edit self, take moves: Moves) fails Overlap {
     }
 
     if i > 0 and arrival.start < arrivals[i - 1].end {
-      prove not are_apart(
-        room_after(@base, moves, arrival.name),
-        room_after(@base, moves, arrivals[i - 1].name),
-      )
       fail Overlap { routine: arrival.name, other: arrivals[i - 1].name }
     }
 
     if staying_in(@base, moves, arrival.start, arrival.end) is some(other) {
-      prove not are_apart(room_after(@base, moves, arrival.name), room_after(@base, moves, other))
       fail Overlap { routine: arrival.name, other }
     }
   }

@@ -223,6 +223,7 @@ pub fn Memory.load_code(edit self, address: Int, code: [u8]) {
 
   var done = 0
   while done < code.size {
+    // It's as if just the part that's done had been loaded.
     invariant every view: View, at: Int {
       if address <= at < address + done {
         @byte(view, at) == code[at - address]
@@ -394,8 +395,6 @@ proof fn split_page_differs(pages: Memory, number: Size) {
     prove every i in 0..page_size {
       pages.views_agree(number * page_size + i) == (base.value[i] == patched.value[i])
     }
-  } else {
-    prove not pages.views_agree(number * page_size)
   }
 }
 

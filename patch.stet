@@ -134,6 +134,7 @@ fn Entry.request(self) -> Request {
 // its room in the patched view.
 data Step { name: Str, code: [u8], id: Size?, from: Room?, to: Room? }
 
+// What `begin` and `begin_entries` both do. Nothing changes until the last check has passed.
 fn Machine.start(edit self, patch: [Request]) fails PatchError | PlacementError {
   spec was = old self
 
@@ -172,7 +173,6 @@ fn Machine.start(edit self, patch: [Request]) fails PatchError | PlacementError 
   }
 
   prove lead_to(steps, @layout)
-  prove maps_its_routines(@memory, @layout, :base)
   build_view(steps, @layout, edit @memory)
   proof changed_is_right(steps, @layout, was.memory, @memory, changed)
   @changed = changed
@@ -188,8 +188,9 @@ fn Machine.resolve(self, patch: [Request]) -> List<Step> fails PatchError | Plac
 
   var steps = List<Step>(), seen = Set<Text>()
   for position, request in patch {
+    // Each request so far was right by itself, and has its step.
     invariant steps.size == position
-    invariant every i in 0..position { @is_step_for(steps[i], patch[i]) and @allows(patch[i]) }
+      and every i in 0..position { @is_step_for(steps[i], patch[i]) and @allows(patch[i]) }
     invariant every name: Text {
       seen.has(name) == any i in 0..position { patch[i].name == name }
     }

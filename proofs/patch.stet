@@ -82,11 +82,6 @@ proof fn steps_match_patch(
   claim (moves.is_empty() and changed.is_empty())
     == every request in patch { machine.has_already(request) }
 
-  prove every i, step in steps { machine.room_after(patch, patch[i].name) == step.to }
-  prove every i, step in steps {
-    room_after(machine.layout.base, moves, patch[i].name) == step.to
-  }
-
   prove every at: Int { machine.memory.views_agree(at) }
   prove every i, step in steps {
     machine.has_already(patch[i]) == (step.from == step.to and not step.changes(machine.memory))
@@ -95,8 +90,6 @@ proof fn steps_match_patch(
   prove every step in steps {
     if step.changes(machine.memory) { step.id is some(id) and changed.has(id) }
   }
-
-  prove if not moves.is_empty() { moves.has(moves.key_at(0)) }
 }
 
 proof fn changed_is_right(
@@ -116,10 +109,6 @@ proof fn changed_is_right(
 
   claim every name: Text {
     not differs(pages, rooms, name) or any step in steps { step.name == name }
-  }
-
-  prove every step in steps {
-    if step.id is some(id) { changed.has(id) == step.changes(before) }
   }
 
   prove every step in steps {
@@ -168,8 +157,6 @@ proof fn room_holds_code(pages: Memory, rooms: Layout, view: View, name: Str) {
   claim if rooms.room(view, name) is some(room) { can_hold_code(pages, room) }
 
   if rooms.room(view, name) is some(room) {
-    prove room.is_valid()
     prove every at in room.address..room.address + room.size { rooms.is_near(view, name, at) }
-    prove pages.byte(view, room.address + room.size - 1) is not none
   }
 }
