@@ -1,7 +1,7 @@
 # Notes
 
 ## Open questions about the spec
-None. The owner has decided the seven that were here, and they're under "Decided" below.
+- **Should the index of routines shrink?** A machine mustn't keep growing, and `finish` should take time in proportion to the patch. The index is flat, like the page table, and here it keeps 24 bytes for each page up to the highest that has had code. So routines at ever higher addresses make it grow, until it covers the machine. The alternative is to trim it, but then each add or removal at a high address would take time in proportion to that address.
 
 ## Rules that must always hold
 1. A task never switches views while a routine that was changed, added, moved or removed is on its stack, and it switches at its first checkpoint outside them all.
@@ -40,7 +40,7 @@ None. The owner has decided the seven that were here, and they're under "Decided
 ### Tasks
 - A stack is read by the layout of the view that its task is in, and so is its holdout's reason, in a rollback too.
 - A return address belongs to the routine that has the byte before it, since that's where the call was.
-- A task's reason is the outermost frame that held it at its latest checkpoint. Reports from before `begin` or `roll_back` don't count.
+- A task's reason is the outermost frame that held it at its latest checkpoint. Reports from before the update began, or before `roll_back`, don't count.
 - A task that exits counts as having left.
 - An access of no bytes never faults. Any other fault names the first address that couldn't be reached, and goes by the task's view, for a write too.
 

@@ -1,7 +1,7 @@
 # livepatch
 Patches the code of a simulated machine while its tasks keep running.
 
-A `Machine` has paged memory and two views of it, which hold the old and the patched code at the same addresses. Only the code pages that a patch changes are copied, and all data is shared. Each task reports its call stack at checkpoints, and switches views at the first one where it's outside every changed routine. The package doesn't run code. That's the job of your interpreter or simulator, which reads and writes through it.
+A `Machine` has paged memory and two views of it, which hold the old and the patched code at the same addresses. A patch may replace, add, move and remove routines. Only the code pages that it changes are copied, and all data is shared. Each task reports its call stack at checkpoints, and switches views at the first one where it's outside every changed routine. The package doesn't run code. That's the job of your interpreter or simulator, which reads and writes through it.
 
 Add it with `stet add PATH/TO/THIS/FOLDER plant/livepatch`, and then:
 
@@ -32,20 +32,56 @@ fn main() {
 
 demo/main.stet is a longer example, in which three robot arms run a small program and one jams in the routine that's being patched. Build and run it with `stet build demo/main.stet -o tmp/demo && tmp/demo`.
 
+## A fix that outgrows its room
+`begin_entries` takes any mix of `:change`, `:add`, `:move` and `:remove`, in any order. The layout is judged as the patched view will have it, so a room may use addresses that the same patch vacates. A move to a routine's present address resizes it.
+
+**Fixing calls and stored pointers to a moved or removed routine is your job.** The machine doesn't know what its bytes mean. Put each caller's new code in the same patch, or have your interpreter find routines with `room_of`, in the task's own view. Data is shared, so a pointer that's stored there can't be right for both views. Store something that you can look up instead, such as a name's number. A caller that you patch counts as changed, so its tasks wait until they've left it too.
+
+```stet
+import plant/livepatch { Change, Machine, Placement }
+
+fn main() {
+  var machine = Machine.new(0x1_0000)
+  machine.load("main_loop", 0x1000, [1, 1, 1, 1])
+  machine.load("cycle", 0x1004, [0xca, 0x07, 0x10])  // It calls weld, at 0x1007.
+  machine.load("weld", 0x1007, [2, 2])
+  arm = machine.spawn("arm")
+
+  // The new weld is too long for its room, and calls a helper.
+  machine.begin_entries([
+    :move(Placement { routine: "weld", address: 0x3000, code: [9, 0xca, 0x10, 0x30], spare: 12 }),
+    :add(Placement { routine: "clamp", address: 0x3010, code: [7] }),
+    :change(Change { routine: "cycle", code: [0xca, 0x00, 0x30] }),  // The call follows weld.
+  ])
+
+  _ = machine.checkpoint(arm, 0x1002, [])  // It's in main_loop, so it switches.
+  if machine.view(arm) is some(view) and machine.room_of(view, "weld") is some(room) {
+    Console.print("weld has {room.size} bytes at {room.address.hex(4)}")  // 16 bytes at 3000
+  }
+
+  machine.confirm()
+  _ = machine.finish()  // The addresses that weld had can now be used again.
+}
+```
+
+A view maps a code page exactly when one of its routines' rooms touches it, and has zeros there outside every room. So an address can fault in just one view.
+
 ## The calls
 | Call | What it does |
 |-|-|
 | `Machine.new(size)` | Makes a machine with addresses from 0 up to `size`. Pages have 4,096 bytes. |
-| `map_data(address, size)` | Maps whole pages of zeros, at any time. |
+| `map_data(address, size)` | Maps whole pages of zeros, at any time, where neither view has code. |
 | `load(name, address, code, spare)` | Adds a routine, when there's no update. Code is read-only to tasks. |
 | `spawn(name)`, `exit(task)`, `view(task)` | Add a task, remove it, and say whether it's in the `:base` or the `:patched` view. |
 | `read`, `write`, `read_u8`, `write_u8`, and the same for `u32` and `u64` | Reach memory as a task does. Numbers are little-endian. |
 | `inspect(view, address, edit into)` | Reads either view without being a task. |
-| `begin(patch)` | Prepares the patched view, from new code for some routines. |
+| `room_of(view, name)`, `routine_at(view, address)` | Give a routine's address and room in a view, and the name of the routine that has an address there. Either may be none. |
+| `begin(patch)` | Prepares the patched view, from new code in place for some routines. It fails with a `PatchError`. |
+| `begin_entries(patch)` | The same, for a patch that may also add, move and remove routines. It can fail with a `PlacementError` too. |
 | `checkpoint(task, pc, return_addresses)` | Reports a stack, outermost call first. Returns `:settled`, `:switched` or `:held`. |
-| `holdouts()`, `holdout_count()` | Who has yet to switch. Each has reached no checkpoint, is inside a changed routine, or has an address on its stack that's in no routine. |
+| `holdouts()`, `holdout_count()` | Who has yet to switch. Each has reached no checkpoint, is inside a changed routine, or has an address on its stack that's in no routine, going by its own view. |
 | `confirm()`, `roll_back()` | Decide for or against the patch, at any point and for good. After `roll_back`, tasks switch back by the same rule. |
-| `finish()` | Frees the pages that the tasks have left, and allows the next update. It's refused until there's a decision and no holdout. |
+| `finish()` | Releases the pages, names and addresses that only the abandoned view had, returns how far the pages in use fell, and allows the next update. It's refused until there's a decision and no holdout. |
 | `stage`, `pages_in_use()` | Where the update stands, and how many pages are allocated. |
 
 The machine takes a task's word for its stack, so report all of it. For a task that's asleep, call `checkpoint` on its behalf. To share a machine between threads, put it behind a `locked port`, as tests/cores.tests does.
@@ -57,33 +93,37 @@ The machine can't tell when you get these wrong, and each can put new code under
 
 ## What's proved
 **Tasks**
-- A checkpoint switches a task exactly when it has yet to switch, and every frame that it reports is in a known routine whose bytes are the same in both views. No byte of a routine on that stack changes under it, and no other call moves it to other code.
+- A checkpoint switches a task exactly when it has yet to switch, and every frame that it reports is in a routine of its view whose address, room and bytes are the same in both. No routine on that stack moves or has a byte change under it, and no other call moves it to other code.
 - Only `spawn` starts a task, and it starts in the view that the others are moving to. Only `exit` ends a task, and only the one that it names. That task's id stays dead.
-- `holdouts` lists exactly the tasks that have yet to switch, each with the name that it was given. Its reason is the outermost frame that held it at its latest checkpoint, or else that it hasn't reported since `begin` or `roll_back`.
+- `holdouts` lists exactly the tasks that have yet to switch, each with the name that it was given. Its reason is the outermost frame that held it at its latest checkpoint, as its own view has the routines, or else that it hasn't reported since the update began or was rolled back.
 - A checkpoint never panics, allocates or frees.
 
 **Data**
 - A write succeeds exactly when the task is alive and the whole range is data. It's then in both views at once, and changes no other byte. No other call changes or unmaps data.
-- A read succeeds exactly when the task is alive and the whole range is mapped, and gives what the task's view holds. That goes for the forms for one number too, and `inspect` does the same for a view.
-- No address makes a read, a write or `inspect` panic. A fault names the first address that couldn't be reached, says truly whether that's unmapped or code, and leaves a reader's buffer alone.
-- `map_data` accepts exactly the whole, unmapped pages inside the machine, and fills them with zeros. Only it and `load` map a page, nothing unmaps one, and a machine keeps its size.
+- A read succeeds exactly when the task is alive and the whole range is mapped in its view, and gives what the task's view holds. That goes for the forms for one number too, and `inspect` does the same for a view.
+- No address makes a read, a write or `inspect` panic. A fault names the first address that couldn't be reached, says truly whether that's unmapped or code in that view, and leaves a reader's buffer alone.
+- `map_data` accepts exactly the whole pages inside the machine that neither view maps, and fills them with zeros. Only it, `load`, `begin_entries` and `finish` change what a view maps, and a machine keeps its size.
 
 **Code**
+- A view maps a code page exactly when one of its routines' rooms touches it, and has zeros there outside every room. No two rooms in a view overlap, and none touches data. A page is only held twice if both views map it and they differ in it.
+- `routine_at` names the routine whose room, as `room_of` gives it, has the address, and is none only if there isn't one.
 - `load` accepts a routine exactly when there's no update, its name is new, and its room is at least a byte, inside the machine, and clear of data and other routines. It puts the code in both views, and changes no other routine. It maps only the pages that the room touches, and the rest of a new page is zeros.
-- `begin` accepts a patch exactly when there's no update, each change names a different routine and fits its room, and some byte would change. The patched view then has the patch's code, the views differ only in the routines that it names, and every task still sees what it did. A page is only copied if the views differ in it.
-- Neither view's code changes between `begin` and `finish`. Old code is given up only by `finish`, only after `confirm`, and only when no task is left in it.
-- After `finish`, both views have the patch if it was confirmed, and the old code if it was rolled back, whether or not there are tasks. No byte that a task sees has changed. The page table has no second copy of any page, and the result is how many it had.
+- `begin` accepts a patch exactly when there's no update, each change names a different routine and fits its room, and some byte would change. The patched view then has the patch's code, the views differ only in the routines that it names, and every task still sees what it did.
+- `begin_entries` accepts a patch exactly when there's no update, no name is listed twice, the added names are new and the others exist, new code in place fits, each new room is at least a byte, inside the machine and clear of data, no two routines would overlap afterwards, and some routine would change. The patched view then has the rooms and the code that were asked for, and lacks the routines that were removed. Every other routine is the same in both views, and every task still sees the code and the faults that it did.
+- Neither view's routines or code change from when an update has begun until `finish`, and beginning it doesn't change the base view's. Old code is given up only by `finish`, only after `confirm`, and only when no task is left in it.
+- After `finish`, both views have the patch if it was confirmed. If it was rolled back, they have the routines, rooms, bytes and code pages from before it began. That holds whether or not there are tasks. No byte that a task sees has changed or been unmapped. The page table has no second copy of any page, and the result is how far `pages_in_use`, which counts the pages that the table holds, fell.
 
 A call that's refused leaves the machine as it was.
 
 **Where the proofs stop.** They go by the stack that a task reports, and are about one call at a time. The rules that say "only" or "no other call" cover each public method of `Machine`, including any that's added later. Outside `checkpoint`, reads and writes, they're about calls that don't panic: indexes, sums and requirements that aren't proved safe are checked at run time. Running out of memory isn't covered.
 
 ## What's only tested
-- **That a switch takes constant time.** test/constant_time.sh counts the work of an update's first checkpoint, of its first and last switches and those between, and of held and settled checkpoints. It fails if any does more on a machine with 40 times the tasks, routines and pages. It also fails if a frame costs more in a deeper stack, or over twice as much on a page of 4,096 routines as on one of 64.
+- **That a switch takes constant time.** test/constant_time.sh counts the work of an update's first checkpoint, of its first and last switches and those between, and of held and settled checkpoints. It fails if any does more on a machine with 40 times the tasks, routines and pages, for a patch in place or one that adds, moves and removes. It also fails if a frame costs more in a deeper stack, or over twice as much on a page of 4,096 routines as on one of 64.
 - **That freed pages are really given back.** tests/finishing.tests measures all that a machine holds, and test/freeing.sh watches a process's peak memory through 80 updates of 8 MB.
-- **That a refused `load` or `map_data` takes no memory for the size that it asked for.** tests/refusals.tests draws huge ranges, under a limit on memory.
+- **That a machine doesn't keep growing.** tests/finishing.tests measures it through 100,000 rounds of adding and removing a routine.
+- **That a refused `load`, `map_data` or `begin_entries` takes no memory for the size that it asked for.** tests/refusals.tests draws huge ranges, under a limit on memory.
 - **Sharing between threads,** in a simulation of four cores.
-- Which error a refused call gives, apart from a read's or a write's, the wording of messages, and the count that `pages_in_use` returns.
+- Which error a refused call gives, apart from a read's or a write's, and the wording of messages.
 
 tests/model.tests also compares a machine with a plain model through long runs of updates.
 
@@ -97,6 +137,6 @@ A switch sets one field and lowers one count. The check before it looks up each 
 | One that switches, with 17 scattered frames | 220 ns | 790 ns |
 | `read_u32` | 3 ns | 3 ns |
 
-`begin` and `finish` take time in proportion to the patched routines and pages, and `holdouts` to the most tasks that there have been at once. `begin` also clears up to one bit for each routine in the machine.
+`begin`, `begin_entries` and `finish` take time in proportion to the patched routines and pages, and `holdouts` to the most tasks that there have been at once. Beginning an update also clears up to one bit for each routine in the machine, and sorts the routines that it adds or moves. Until it's finished, finding one of those by its address is a binary search of them all, which `routine_at` and `holdouts` may do, but never a checkpoint. With a million routines, moving them all takes about 1 µs each to begin and 0.7 µs to finish. While it runs, `begin_entries` may copy a page of a moved routine that ends up the same, and it frees that copy before it returns.
 
-The page table takes 24 bytes for each page, mapped or not, which is 24 MB for a machine of 4 GB. The index of routines takes as much again for each page up to the last one with code.
+The page table takes 24 bytes for each page, mapped or not, which is 24 MB for a machine of 4 GB. The index of routines takes as much again for each page up to the last one that has had code, and is extended by the `load` or the `finish` that first needs it. The tables of routines keep room for the most that there have been at once.
