@@ -279,7 +279,11 @@ pub fn Machine.routine_at(self, view: View, address: Int) -> Text? {
 }
 
 // How many pages are allocated, counting both copies of a patched one. It walks the page table.
-pub fn Machine.pages_in_use(self) -> Int { @memory.pages_in_use() }
+pub fn Machine.pages_in_use(self) -> Int {
+  claim result == @memory.frame_count()
+
+  @memory.pages_in_use()
+}
 
 // Adds a task whose stack is empty, so during an update it starts in the view that the others are
 // moving to. The name is only for reports, and needn't be unique.
