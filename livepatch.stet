@@ -249,6 +249,15 @@ pub fn Machine.load(edit self, name: Str, address: Int, code: [u8], spare: Size 
   }
 
   @memory.check_no_data(address, size)
+
+  // Data comes in whole pages, so the rest of the room's pages are clear of it too.
+  spec new = Room { address, size }
+  prove every at: Int {
+    if is_near(new, at) { not @memory.is_data(at) }
+  } by {
+    near_is_not_data(@memory, new, at)
+  }
+
   @memory.load_code(address, padded(code, size))
   @layout.add(name, address, address + size)
 }

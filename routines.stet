@@ -94,7 +94,17 @@ pub inline fn Routines.get(self, id: Size) -> read Routine {
   @all[id] else panic("the routine hasn't been removed")
 }
 
-pub fn Routines.named(self, name: Str) -> Size? { @by_name.get(name) }
+pub fn Routines.named(self, name: Str) -> Size? {
+  claim if result is some(id) {
+    id < @all.size and @all[id] is some(routine) and routine.name == name
+  }
+
+  claim every id, slot in @all {
+    if slot is some(routine) and routine.name == name { result == id }
+  }
+
+  @by_name.get(name)
+}
 
 pub fn Routines.room(self, name: Str) -> Room? { @get(try @named(name)).room() }
 

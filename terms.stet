@@ -68,6 +68,12 @@ spec fn differs(pages: Memory, rooms: Layout, name: Str) -> Bool {
   }
 }
 
+// Outside the changed routines, the views only differ where one has a zero and the other no page.
+pub proof fn views_differ_only_in_changes(machine: Machine, at: Int) {
+  claim (machine.byte(:base, at) else 0) == (machine.byte(:patched, at) else 0)
+    or any view: View, name: Text { machine.is_in(view, name, at) and machine.is_changed(name) }
+}
+
 spec fn Machine.is_in_unchanged_routine(self, view: View, address: Int) -> Bool {
   any name: Text { @is_in(view, name, address) and not @is_changed(name) }
 }
