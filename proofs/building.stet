@@ -118,7 +118,10 @@ proof fn filling_maps_routines(steps: [Step], rooms: Layout, before: Memory, pag
       pages.views_agree(at)
     }
   } by {
+    // A routine that no step names wasn't erased.
     prove rooms.stays(name) and before.views_agree(at)
+
+    // Nor was it overwritten, since no new room overlaps it.
     prove every step in steps {
       are_apart(rooms.room(:patched, name), rooms.room(:patched, step.name))
     }
