@@ -1,10 +1,11 @@
 # Notes
 
 ## Open questions about the spec
-- **Should the index of routines shrink?** A machine mustn't keep growing, and `finish` should take time in proportion to the patch. The index is flat, like the page table, and here it keeps 24 bytes for each page up to the highest that has had code. So routines at ever higher addresses make it grow, until it covers the machine. The alternative is to trim it, but then each add or removal at a high address would take time in proportion to that address.
+- **Should a mark count where there's a routine?** The ticket says that a frame in a marked range doesn't hold its task, and nothing keeps marks and routines apart. Over a changed routine that would break rule 1, so here the routine wins: the mark is accepted, and makes no difference at an address that a routine has in either view. The alternative is to refuse such a mark, and any `load` or patch that puts a routine in one.
+- **Should that go for a routine that only the other view has?** Here it does, since the switch would leave the task partway through a routine that it never entered. The task is held as it would be with no mark, by an address in no known routine. So a patch that puts a routine over a firmware frame waits for that frame to return. The alternative is to go by the task's own view alone, and let it switch.
 
 ## Rules that must always hold
-1. A task never switches views while a routine that was changed, added, moved or removed is on its stack, and it switches at its first checkpoint outside them all.
+1. A task never switches views while a routine that was changed, added, moved or removed is on its stack, even in a marked range. It switches at its first checkpoint where every frame is in an unchanged routine or in firmware.
 2. Data written through either view is visible through both at once. Only a write changes it, and it's never unmapped.
 3. No page is freed while a task's view still maps it, and no old page before the patch has been confirmed. `finish`, and nothing else, releases the pages, names and addresses that only the abandoned view had, and both views then have what was decided on.
 4. The two views differ only in the changed routines and in which pages those need. Until a task switches, it sees the same code and faults as before.
@@ -17,16 +18,18 @@
 11. Once a rolled-back patch is finished, it has left no trace: the routines, their names, rooms and bytes, and the code pages are all as they were before it began.
 12. A page is held twice only if both views map it and its bytes differ.
 13. A machine that keeps adding and removing routines doesn't keep growing.
+14. An address that's in no routine and no marked range holds its task, since the stack could be hiding a changed routine. The supervisor is told the address.
+15. Marking, by itself, switches no task, and changes nothing that a task can read or write.
 
 ## Other rules
 ### Decided
 - A patch that isn't confirmed may be rolled back, and tasks return to the old code by the same rule that moved them.
-- An address that's in no known routine holds its task, since the stack could be hiding a changed routine. The supervisor is told the address.
-- "Constant time" covers the switch, and not reading the stack. That searches one page's routines for each frame.
+- "Constant time" covers the switch, and not reading the stack. That searches one page's routines for each frame, and then the marks if it's in none. A marked frame that's on a code page also searches the routines that the patch adds or moves.
 - Every frame but the innermost is taken to be a call, so the caller adds 1 to the address of a frame that was interrupted.
 - A new task has an empty stack. During an update it starts in the view that the others are moving to.
 - Another machine's task ids aren't detected. An id only means something to the machine that made it, and to copies that were made after it was spawned.
 - The page table is flat, and takes 6 MB for each GB, mapped or not. So `Machine.new(1 << 48)` runs out of memory.
+- The index of routines needn't shrink, since the machine's size limits it. It keeps 24 bytes for each page up to the highest that has had code.
 
 ### Patches
 - A patch may have any mix of new code in place, and routines to add, move and remove, in any order. A move may be to the routine's present address, to resize it.
@@ -39,10 +42,17 @@
 
 ### Tasks
 - A stack is read by the layout of the view that its task is in, and so is its holdout's reason, in a rollback too.
-- A return address belongs to the routine that has the byte before it, since that's where the call was.
+- A return address belongs to the routine or the marked range that has the byte before it, since that's where the call was.
 - A task's reason is the outermost frame that held it at its latest checkpoint. Reports from before the update began, or before `roll_back`, don't count.
 - A task that exits counts as having left.
 - An access of no bytes never faults. Any other fault names the first address that couldn't be reached, and goes by the task's view, for a write too.
+
+### Firmware
+- The supervisor may mark a range as firmware at any time, by its address and size. An address is in firmware if it's marked and no routine has it in either view. A frame there doesn't hold its task, in a rollback too.
+- A range needn't be whole pages. It may be on data or code, be partly or wholly outside the machine, end past the largest Int, and touch or overlap other ranges. It lasts as long as the machine.
+- A range is refused if its size is under 1, or else if it starts below 0.
+- A mark counts from each task's next checkpoint, so a holdout keeps its reason until it reports again.
+- Marking maps nothing, takes no memory for the range's size, and adds no routine for the lookups to find.
 
 ### Finishing
 - Pages are freed by `finish`, and never by a checkpoint, so the last switch is as quick as the first. Its count is how far the pages in use fell.
