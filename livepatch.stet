@@ -7,6 +7,7 @@ part proofs/patch, proofs/building, proofs/update
 
 import bitset { BitSet }
 import ./layout { Layout, Moves, Overlap, are_apart, room_after }
+import ./marks { Marks }
 import ./memory { Access, Memory, touches_page_of }
 import ./roster { Blocker, Roster, Side }
 import ./routines
@@ -16,6 +17,7 @@ pub const page_size = memory.page_size
 pub type View = memory.View
 pub type Fault = memory.Fault
 pub type MapError = memory.MapError
+pub type MarkError = marks.MarkError
 pub type Room = routines.Room
 pub type TaskId = roster.TaskId
 pub type NoSuchTask = roster.NoSuchTask
@@ -36,6 +38,7 @@ pub type Machine {
   memory: Memory,
   layout: Layout,
   tasks: Roster,
+  marks: Marks = Marks.new(),
   // The tasks on this side see the base view, and the rest see the patched one.
   base_side: Side,
   pub readonly stage: Stage = :idle,
@@ -272,6 +275,14 @@ fn padded(code: [u8], size: Size) -> List<u8> {
   var bytes = copy code
   bytes.grow_to(size, 0)
   bytes
+}
+
+// Marks `size` addresses as firmware, for as long as the machine lasts. From each task's next
+// checkpoint on, a frame there doesn't hold it. The range needn't be mapped, or inside the machine.
+//
+// A mark makes no difference at an address that a routine has in either view.
+pub fn Machine.mark_firmware(edit self, address: Int, size: Int) fails MarkError {
+  @marks.add(address, size)
 }
 
 // Returns the address and the room that a routine has in a view, or none if it isn't there.

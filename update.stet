@@ -85,12 +85,19 @@ fn Machine.outermost_blocker(self, pc: Int, return_addresses: [Int]) -> Blocker?
   if @is_safe(pc) { none } else { Blocker { address: pc, executing: pc } }
 }
 
-// A frame in no routine means that the stack can't be trusted, so it isn't safe. The base's table
-// serves for a task in either view, since a routine that hasn't changed is the same in both.
+// A frame in no routine means that the stack can't be trusted, so it's only safe if it's marked. A
+// mark never excuses a routine, even one that the task would only be in after the switch. So the
+// answer is the same for a task in either view.
 inline fn Machine.is_safe(self, address: Int) -> Bool {
   claim result == @is_unchanged_at(address)
 
-  @layout.base.at(address) is some(id) and not @changed.has(id)
+  if @layout.base.at(address) is some(id) { return not @changed.has(id) }
+  @marks.has(address) and not @has_patched_routine_at(address)
+}
+
+// Firmware is seldom on a code page, so the page table usually saves a search of the whole patch.
+fn Machine.has_patched_routine_at(self, address: Int) -> Bool {
+  @memory.is_code(:patched, address) and @layout.name_at(:patched, address) is not none
 }
 
 // How many tasks have yet to switch. Unlike `holdouts`, it takes constant time.
@@ -101,7 +108,7 @@ pub fn Machine.holdout_count(self) -> Size { @tasks.behind }
 pub type Reason =
   | no_checkpoint         // It hasn't reported since it became due to switch.
   | inside(Text, Int)     // The outermost changed routine on its stack, and that frame's address.
-  | unknown_address(Int)  // A frame that's in no routine.
+  | unknown_address(Int)  // A frame that's in no routine, and that no mark excused.
 
 pub data Holdout { task: TaskId, name: Text, reason: Reason }
 

@@ -1,0 +1,159 @@
+// Ranges that are marked as firmware.
+import livepatch { Change, Fault, Holdout, Machine, MarkError, Reason, TaskId, View }
+import ./plant { add, move }
+
+const rom = 0xf000
+
+// A machine with one task. 2 pages are in use.
+fn controller() -> (Machine, TaskId) {
+  var machine = Machine.new(0x1_0000)
+  machine.load("main", 0x1000, [1, 1, 1, 1])
+  machine.load("weld", 0x1004, [2, 2])
+  machine.map_data(0x8000, 0x1000)
+  arm = machine.spawn("arm")
+  (machine, arm)
+}
+
+fn Machine.mark_rom(edit self) { @mark_firmware(rom, 0x100) }
+
+fn Machine.begin_fix(edit self) { @begin([Change { routine: "weld", code: [9, 9] }]) }
+
+// Reports a stack that has to hold the only task, and returns why it does.
+fn Machine.hold(edit self, arm: TaskId, pc: Int, returns: [Int]) -> Reason {
+  expect @checkpoint(arm, pc, returns) == :held
+  @holdouts()[0].reason
+}
+
+test "a mark frees a task that's stuck, from its next checkpoint" {
+  var (machine, arm) = controller()
+  machine.begin_fix()
+  stuck = Reason.unknown_address(0xffff_fff9)
+  expect machine.hold(arm, 0x1002, [0xffff_fff9]) == stuck
+  machine.mark_firmware(0xffff_fff0, 16)
+  expect machine.holdouts() == [Holdout { task: arm, name: "arm", reason: stuck }]
+  expect machine.read_u8(arm, 0x1004) == 2
+  expect machine.checkpoint(arm, 0x1002, [0xffff_fff9]) == :switched
+  expect machine.read_u8(arm, 0x1004) == 9
+}
+
+test "a checkpoint goes by the rest of the stack" {
+  var (machine, arm) = controller()
+  machine.mark_rom()
+  machine.begin_fix()
+  expect machine.hold(arm, 0x1005, [0xf010]) == :inside("weld", 0x1005)
+  expect machine.hold(arm, 0xf020, [0x1002, 0x1006]) == :inside("weld", 0x1006)
+  expect machine.checkpoint(arm, 0xf020, [0x1002]) == :switched
+}
+
+test "a return address belongs to the range that has the byte before it" {
+  var (machine, arm) = controller()
+  machine.mark_rom()
+  machine.begin_fix()
+  expect machine.hold(arm, 0xefff, []) == :unknown_address(0xefff)
+  expect machine.hold(arm, 0xf100, []) == :unknown_address(0xf100)
+  expect machine.hold(arm, 0x1002, [0xf000]) == :unknown_address(0xf000)
+  expect machine.hold(arm, 0x1002, [0xf101]) == :unknown_address(0xf101)
+  expect machine.checkpoint(arm, 0xf0ff, [0xf001, 0xf100]) == :switched
+}
+
+test "an address that isn't marked still holds its task" {
+  var (machine, arm) = controller()
+  machine.mark_rom()
+  machine.begin_fix()
+  expect machine.hold(arm, 0x1002, [0xf010, 0x5000]) == :unknown_address(0x5000)
+}
+
+test "a mark counts in a rollback, and in later updates" {
+  var (machine, arm) = controller()
+  machine.mark_rom()
+  machine.begin_fix()
+  expect machine.checkpoint(arm, rom, []) == :switched
+  machine.roll_back()
+  expect machine.checkpoint(arm, rom, []) == :switched and machine.finish() == 1
+  machine.begin_fix()
+  expect machine.checkpoint(arm, rom, []) == :switched
+}
+
+test "ranges may overlap, be on data or leave the machine, and they map nothing" {
+  var (machine, arm) = controller()
+  machine.mark_rom()
+  machine.mark_firmware(0xf0c0, 0x80)
+  machine.mark_firmware(0x8000, 16)
+  machine.mark_firmware(0xff00, 1 << 40)
+  expect machine.pages_in_use() == 2
+  expect machine.read_u8(arm, rom) fails Fault.unmapped(0xf000)
+  expect machine.routine_at(each(View.base, :patched), rom) is none
+  expect machine.write_u8(arm, 0x8000, 1) succeeds
+  machine.begin_fix()
+  expect machine.checkpoint(arm, 0xf13f, [0x2_0000, 0x8004]) == :switched
+}
+
+test "a range that's empty or starts below 0 is refused" {
+  var (machine, arm) = controller()
+  expect machine.mark_firmware(rom, 0) fails MarkError.empty
+  expect machine.mark_firmware(-1, 2) fails MarkError.negative_address
+  machine.begin_fix()
+  expect machine.hold(arm, rom, []) == :unknown_address(rom)
+  expect machine.hold(arm, 0, []) == :unknown_address(0)
+}
+
+test "the largest range has no address below 0" {
+  var (machine, arm) = controller()
+  machine.mark_firmware(0, Int.max_value())
+  machine.begin_fix()
+  low = each(0, -1, Int.min_value())
+  expect machine.hold(arm, rom, [low]) == :unknown_address(low)
+  expect machine.hold(arm, Int.max_value(), []) == :unknown_address(Int.max_value())
+  expect machine.checkpoint(arm, 0, [1, Int.max_value()]) == :switched
+}
+
+test "a changed routine holds its task even if it's marked" {
+  var (machine, arm) = controller()
+  marks_first = each(false, true)
+  if marks_first { machine.mark_firmware(0x1000, 0x100) }
+  machine.begin_fix()
+  if not marks_first { machine.mark_firmware(0x1000, 0x100) }
+  expect machine.hold(arm, 0x1005, [0x1002]) == :inside("weld", 0x1005)
+  expect machine.checkpoint(arm, 0x1006, [0x1002]) == :switched
+  machine.roll_back()
+  expect machine.hold(arm, 0x1002, [0x1006]) == :inside("weld", 0x1006)
+}
+
+test "so does one that's loaded into a marked range" {
+  var (machine, arm) = controller()
+  machine.mark_rom()
+  machine.load("shim", rom, [5, 5])
+  machine.begin([Change { routine: "shim", code: [6, 6] }])
+  expect machine.hold(arm, rom + 1, []) == :inside("shim", rom + 1)
+}
+
+test "a task switches neither into nor out of a routine that a patch puts in a marked range" {
+  var (machine, arm) = controller()
+  machine.mark_rom()
+  name = each("clamp", "weld")
+  machine.begin_entries([
+    if name == "weld" { move(name, rom, [7, 7]) } else { add(name, rom, [7, 7]) },
+  ])
+  expect machine.hold(arm, rom + 1, []) == :unknown_address(rom + 1)
+  expect machine.checkpoint(arm, rom + 2, []) == :switched
+  machine.roll_back()
+  expect machine.hold(arm, rom + 1, []) == :inside(name, rom + 1)
+  expect machine.checkpoint(arm, rom + 2, []) == :switched
+}
+
+test "a removed routine's addresses only become firmware once the update is finished" {
+  var (machine, arm) = controller()
+  machine.mark_firmware(0x1004, 2)
+  machine.begin_entries([:remove("weld")])
+  expect machine.hold(arm, 0x1005, []) == :inside("weld", 0x1005)
+  expect machine.checkpoint(arm, 0x1002, []) == :switched
+  if each(false, true) {
+    machine.roll_back()
+    expect machine.hold(arm, 0x1005, []) == :unknown_address(0x1005)
+  } else {
+    machine.confirm()
+    _ = machine.finish()
+    machine.begin([Change { routine: "main", code: [3] }])
+    expect machine.checkpoint(arm, 0x1005, []) == :switched
+  }
+}
