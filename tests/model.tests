@@ -2,8 +2,8 @@
 // seen after each. The model has no page table or counts: each task has its own copy of all the
 // routines, and a page's bytes are worked out from those.
 import livepatch {
-  Change, Entry, Fault, Holdout, Machine, Outcome, PatchError, Placement, PlacementError, Reason,
-  Room, Stage, TaskId, UpdateError, View, page_size,
+  Change, Entry, Fault, Holdout, Machine, MarkError, Outcome, PatchError, Placement, PlacementError,
+  Reason, Room, Stage, TaskId, UpdateError, View, page_size,
 }
 import random
 
@@ -42,6 +42,18 @@ fn Place.of(self, name: Name) -> Placement {
 
 fn bytes_of(code: Code) -> List<u8> { code.map(byte => u8(byte)) }
 
+// A range to mark. It starts at a spot, or else at -1.
+data Extent { spot: Spot?, length: Length }
+
+table Length | size: Int {
+  negative   | -1
+  zero       | 0
+  one        | 1
+  few        | 12
+  page       | 4096
+  huge       | 1 << 40
+}
+
 type Item = change(Name, Code) | add(Name, Place) | move(Name, Place) | remove(Name)
 
 fn Item.entry(self) -> Entry {
@@ -60,6 +72,7 @@ type Step =
   | checkpoint(Few, Spot, List<Spot>)
   | load(Name, Place)
   | map_data(PageNumber)
+  | mark(Extent)
   | begin(List<(Name, Code)>)
   | begin_entries(List<Item>)
   | confirm
@@ -105,6 +118,7 @@ data Model {
   new_code: Program = Map(),
   data_pages: List<Int> = [2, 3],
   data: List<u8> = List.filled(data_size, 0),
+  marks: List<(Int, Int)> = [],  // Each has a start and an end.
   stage: Stage = :idle,
   tasks: List<ModelTask> = [],
 }
@@ -125,7 +139,14 @@ fn Model.pages_in_use(self) -> Int {
   count
 }
 
+fn Model.is_firmware(self, address: Int) -> Bool {
+  @marks.any(((start, end)) => start <= address < end)
+    and name_at(@old_code, address) is none
+    and name_at(@new_code, address) is none
+}
+
 fn Model.objection(self, who: Int, executing: Int, reported: Int) -> Reason? {
+  if @is_firmware(executing) { return none }
   name = name_at(@tasks[who].code, executing) else return :unknown_address(reported)
   if @old_code.get(name) == @new_code.get(name) { none } else { :inside(name, reported) }
 }
@@ -271,6 +292,17 @@ fn take_step(edit machine: Machine, edit model: Model, step: Step) {
       machine.map_data(Int(page) * page_size, page_size)
       model.data_pages.push(page)
     }
+    :mark(extent) => {
+      (address, size) = (extent.spot.map(spot => spot.address()) else -1, extent.length.size)
+      if size < 1 {
+        expect machine.mark_firmware(address, size) fails MarkError.empty
+      } else if address < 0 {
+        expect machine.mark_firmware(address, size) fails MarkError.negative_address
+      } else {
+        machine.mark_firmware(address, size)
+        model.marks.push((address, address + size))
+      }
+    }
     :begin(patch) => {
       changes = patch.map(((at, code)) => Change { routine: names[at], code: bytes_of(code) })
       refusals = model.begin(changes.map(change => Entry.change(change)))
@@ -369,8 +401,8 @@ fn compare(machine: Machine, model: Model) {
   }
 }
 
-// How many updates were finished, of each kind.
-data Tally { in_place: Int = 0, moved: Int = 0, rolled_back: Int = 0 }
+// How many updates were finished, of each kind, and how many tasks switched while in firmware.
+data Tally { in_place: Int = 0, moved: Int = 0, rolled_back: Int = 0, in_firmware: Int = 0 }
 
 fn run(steps: [Step]) -> Tally {
   var machine = Machine.new(page_count * page_size), model = Model {}, tally = Tally {}
@@ -383,8 +415,13 @@ fn run(steps: [Step]) -> Tally {
   for step in steps {
     was = model.stage
     moves = names.any(name => machine.room_of(:base, name) != machine.room_of(:patched, name))
+    behind = machine.holdout_count()
     take_step(edit machine, edit model, step)
     compare(machine, model)
+    if step is :checkpoint(_, pc, _) and machine.holdout_count() < behind {
+      tally.in_firmware += Int(model.is_firmware(pc.address()))
+    }
+
     if model.stage is :idle {
       tally.in_place += Int(was is :confirmed and not moves)
       tally.moved += Int(was is :confirmed and moves)
@@ -456,6 +493,23 @@ fn long_walk(seed: u64, size: Size, moves: Bool) -> List<Step> {
 
 test "they agree through many updates" (seed: u64, moves: Bool) {
   _ = run(long_walk(seed, 300, moves))
+}
+
+// A long walk with a handful of marks, at any points in it.
+fn marked_walk(seed: u64, size: Size) -> List<Step> {
+  var steps = long_walk(seed, size, true), rng = random.new(~seed)
+  for _ in 0..6 {
+    extent = Extent { spot: draw_spot(edit rng), length: Length.all[rng.below(Length.all.size)] }
+    steps.insert(rng.below(size / 2), :mark(extent))
+  }
+
+  steps
+}
+
+test "they agree when some addresses are marked" (seed: u64) { _ = run(marked_walk(seed, 300)) }
+
+test "a marked walk does switch tasks that are in firmware" {
+  expect run(marked_walk(1, 4000)).in_firmware >= 10
 }
 
 test "a long walk does finish updates" {
