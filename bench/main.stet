@@ -90,9 +90,26 @@ fn measure(routine_count: Int, task_count: Int) {
   time("finish, for each page freed", forked, () => insist(machine.finish() == forked))
   insist(machine.pages_in_use() == pages)
 
+  under_firmware(edit machine, tasks)
   for task in tasks { machine.exit(task) }
   relocate(edit machine, routine_count, data + 16 * page_size)
   insist(machine.pages_in_use() == 16)
+}
+
+// Switches every task there and back, with a stack whose return addresses are all in the last of a
+// handful of marks. The first mark is as large as one can be.
+fn under_firmware(edit machine: Machine, tasks: [TaskId]) {
+  machine.mark_firmware(Int.max_value(), Int.max_value())
+  for n in 0..7 { machine.mark_firmware(0xffff_ff90 + 16 * n, 16) }
+  stacks = [List.filled(depth, 0xffff_fff9)]
+  machine.begin([Change { routine: "r0", code: [2] }])
+  time("checkpoint, switched, 16 marked", tasks.size, () => {
+    check_in(edit machine, tasks, routine_size, stacks, :switched)
+  })
+
+  machine.roll_back()
+  check_in(edit machine, tasks, routine_size, stacks, :switched)
+  insist(machine.finish() == 1)
 }
 
 // Moves every routine up to `base`, in a scattered order, and then removes them all.

@@ -29,7 +29,8 @@ checkpoints_in() {
 }
 
 for update in ":trial, :in_place" ":confirmed, :in_place" ":rolling_back, :in_place" \
-    ":trial, :relocating" ":rolling_back, :relocating"; do
+    ":trial, :relocating" ":rolling_back, :relocating" \
+    ":trial, :under_firmware" ":rolling_back, :under_firmware"; do
   small_before=$(work_until prepare "$update" $small)
   large_before=$(work_until prepare "$update" $large)
   for phase in switch_first hold_first hold_rest switch_held switch_middle switch_last settle_all; do

@@ -18,7 +18,10 @@ fn Machine.check_in(edit self, tasks: [TaskId], pc: Int, returns: [Int], expecte
 }
 
 // What the patch does to each routine that it changes.
-type Kind = in_place | relocating
+type Kind =
+  | in_place
+  | relocating
+  | under_firmware  // It relocates, and each stack has frames in marked data and past the machine.
 
 fn entries_for(kind: Kind, n: Int) -> List<Entry> {
   if kind is :in_place { return [:change(Change { routine: "r{n}", code: [2] })] }
@@ -42,7 +45,13 @@ fn run_until(last: Phase, stage: Stage, kind: Kind, size: Size) {
 
   changed = (size - 1) * page_size
   safe = size / 2 * page_size
-  returns = [safe + page_size + 1]
+  var returns: List<Int> = [safe + page_size + 1]
+  if kind is :under_firmware {
+    machine.mark_firmware(size * page_size, 16)
+    machine.mark_firmware(0xffff_fff0, 16)
+    returns += [size * page_size + 1, 0xffff_fff9]
+  }
+
   machine.begin_entries(patch)
   if stage is :confirmed { machine.confirm() }
   if stage is :rolling_back {

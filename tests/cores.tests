@@ -10,6 +10,7 @@ locked port Shared = Machine {
   confirm,
   exit,
   finish,
+  mark_firmware,
   pages_in_use,
   read_u8,
   roll_back,
@@ -87,5 +88,36 @@ test "no task loses a routine that's moved, whatever order the cores run in" {
 
     expect Shared.finish() == if keeps_patch { 1 } else { 2 }
     expect Shared.read_u8(Shared.spawn("observer"), weld) == if keeps_patch { 7 } else { 2 }
+  })
+}
+
+const interrupt_return = 0xffff_fff9
+
+// Reports from inside weld and then from outside it, under an interrupt's marker each time.
+fn serve_interrupts(task: TaskId) {
+  for _ in 0..rounds {
+    expect Shared.checkpoint(task, weld + 1, [interrupt_return]) == :held
+    expect Shared.read_u8(task, weld) == 2
+    if Shared.checkpoint(task, main_loop, [interrupt_return]) == :switched { return }
+  }
+}
+
+test "marks free only the tasks that are outside weld, whatever order the cores run in" {
+  var machine = plant()
+  arms = List.filled_by(2, _ => machine.spawn("arm"))
+  machine.begin(new_weld())
+  machine.confirm()
+  simulate(only: [], () => with Shared = copy machine {
+    _ = cores.map([0, 1, 2, 3], core => match core {
+      0 | 1 => serve_interrupts(arms[core])
+      2 => Shared.mark_firmware(0xffff_fff0, 16)
+      else => Shared.mark_firmware(weld, 16)
+    })
+
+    for arm in arms {
+      expect Shared.checkpoint(arm, main_loop, [interrupt_return]) != :held
+    }
+
+    expect Shared.finish() == 1
   })
 }

@@ -1,5 +1,6 @@
 // Ranges that are marked as firmware.
 import livepatch { Change, Fault, Holdout, Machine, MarkError, Reason, TaskId, View }
+import tasks
 import ./plant { add, move }
 
 const rom = 0xf000
@@ -86,6 +87,13 @@ test "ranges may overlap, be on data or leave the machine, and they map nothing"
   expect machine.write_u8(arm, 0x8000, 1) succeeds
   machine.begin_fix()
   expect machine.checkpoint(arm, 0xf13f, [0x2_0000, 0x8004]) == :switched
+}
+
+test "marking takes no memory for the range's size" {
+  tasks.isolated(limits: tasks.Limits { memory: 1 << 16 }, () => {
+    var (machine, _) = controller()
+    machine.mark_firmware(0, each(1 << 32, 1 << 40, Int.max_value()))
+  })
 }
 
 test "a range that's empty or starts below 0 is refused" {
