@@ -131,6 +131,9 @@ pub type Machine {
     }
   }
 
+  // Only `mark_firmware` marks an address, and nothing takes a mark away.
+  claim every pub method except [mark_firmware] { identical(@marks, old @marks) }
+
   // A machine keeps the size that it was made with.
   claim every pub method { @memory.page_count() == (old @memory).page_count() }
 
@@ -170,6 +173,7 @@ pub fn Machine.new(size: Size) -> Machine {
   claim result.stage is :idle and every task: TaskId { not result.is_alive(task) }
   claim every view: View, name: Text { result.room_of(view, name) is none }
   claim result.memory.is_blank(size)
+  claim every address: Int { not result.is_marked(address) }
 
   tasks = Roster.new()
   Machine { memory: Memory.new(size), layout: Layout.new(), base_side: tasks.target, tasks }
@@ -282,6 +286,17 @@ fn padded(code: [u8], size: Size) -> List<u8> {
 //
 // A mark makes no difference at an address that a routine has in either view.
 pub fn Machine.mark_firmware(edit self, address: Int, size: Int) fails MarkError {
+  claim succeeds == (size >= 1 and address >= 0)
+  claim if succeeds {
+    every at: Int {
+      @is_marked(at) == ((old self).is_marked(at) or address <= at < address + size)
+    }
+  }
+
+  // It changes nothing else: no page, no routine, and no task's view or reason.
+  claim identical(self, Machine { ..old self, marks: @marks })
+  claim never panics
+
   @marks.add(address, size)
 }
 

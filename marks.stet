@@ -17,8 +17,13 @@ data Mark { address: Int, size: Int } where address >= 0
 // A machine has only a handful, so they're neither sorted nor merged.
 pub type Marks { all: List<Mark> = [] }
 
+// What `has` works out, in a proof's numbers, which can't overflow.
+pub spec fn Marks.covers(self, at: Int) -> Bool {
+  any mark in @all { mark.address <= at < mark.address + mark.size }
+}
+
 pub fn Marks.new() -> Marks {
-  claim every at: Int { not result.has(at) }
+  claim every at: Int { not result.covers(at) }
 
   Marks {}
 }
@@ -27,7 +32,7 @@ pub fn Marks.add(edit self, address: Int, size: Int) fails MarkError {
   claim succeeds == (size >= 1 and address >= 0)
   claim if succeeds {
     every at: Int {
-      @has(at) == ((old self).has(at) or address <= at < address + size)
+      @covers(at) == ((old self).covers(at) or address <= at < address + size)
     }
   }
 
@@ -39,5 +44,7 @@ pub fn Marks.add(edit self, address: Int, size: Int) fails MarkError {
 }
 
 pub fn Marks.has(self, at: Int) -> Bool {
+  claim result == @covers(at)
+
   @all.any(mark => mark.address <= at and at - mark.address < mark.size)
 }

@@ -517,6 +517,8 @@ inline fn Memory.frame(self, view: View, address: Int) -> read Frame? {
 
 // Whether a view has a code page at an address.
 pub fn Memory.is_code(self, view: View, address: Int) -> Bool {
+  claim result == (@byte(view, address) is not none and not @is_data(address))
+
   @frame(view, address) is not none and @pages[address / page_size] is not :data(_)
 }
 

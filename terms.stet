@@ -78,11 +78,30 @@ spec fn Machine.is_in_unchanged_routine(self, view: View, address: Int) -> Bool 
   any name: Text { @is_in(view, name, address) and not @is_changed(name) }
 }
 
-// Whether every frame of a task's stack is in a routine that's the same in both views.
+// Whether an address is in a range that `mark_firmware` has accepted.
+pub spec fn Machine.is_marked(self, address: Int) -> Bool { @marks.covers(address) }
+
+// Whether an address is marked, and no routine has it in either view.
+pub spec fn Machine.is_firmware(self, address: Int) -> Bool {
+  @is_marked(address) and every view: View, name: Text { not @is_in(view, name, address) }
+}
+
+// Whether a frame that's executing at an address lets its task switch.
+spec fn Machine.is_clear_at(self, view: View, address: Int) -> Bool {
+  @is_in_unchanged_routine(view, address) or @is_firmware(address)
+}
+
+// Whether a stack has a frame that's executing at an address.
+spec fn has_frame_at(pc: Int, return_addresses: [Int], at: Int) -> Bool {
+  at == pc or any address in return_addresses { at == address - 1 }
+}
+
+// Whether every frame of a task's stack is in a routine that's the same in both views, or in
+// firmware.
 pub spec fn Machine.is_clear(self, task: TaskId, pc: Int, return_addresses: [Int]) -> Bool {
   @view(task) is some(view)
-    and @is_in_unchanged_routine(view, pc)
-    and every address in return_addresses { @is_in_unchanged_routine(view, address - 1) }
+    and @is_clear_at(view, pc)
+    and every address in return_addresses { @is_clear_at(view, address - 1) }
 }
 
 // Whether a task is in the view that the update is leaving.
@@ -222,10 +241,10 @@ pub spec fn Machine.explains(
 ) -> Bool {
   (any depth, address in return_addresses {
     @is_true_of(view, reason, address, address - 1)
-      and every outer in 0..depth { @is_in_unchanged_routine(view, return_addresses[outer] - 1) }
+      and every outer in 0..depth { @is_clear_at(view, return_addresses[outer] - 1) }
   })
     or (@is_true_of(view, reason, pc, pc)
-      and every address in return_addresses { @is_in_unchanged_routine(view, address - 1) })
+      and every address in return_addresses { @is_clear_at(view, address - 1) })
 }
 
 // Whether a reason is true of one frame, which was reported as `reported` and is executing `at`.
@@ -234,6 +253,7 @@ spec fn Machine.is_true_of(self, view: View, reason: Reason, reported: Int, at: 
     :no_checkpoint => false
     :inside(name, address) => address == reported and @is_in(view, name, at) and @is_changed(name)
     :unknown_address(address) => address == reported
+      and not @is_firmware(at)
       and every name: Text { not @is_in(view, name, at) }
   }
 }

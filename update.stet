@@ -52,6 +52,23 @@ pub fn Machine.checkpoint(edit self, task: TaskId, pc: Int, return_addresses: [I
     }
   }
 
+  // The harm that a mark could do: no task switches out of a changed routine, or into one.
+  claim every view: View, name: Text, at: Int {
+    if has_frame_at(pc, return_addresses, at)
+        and was.is_in(view, name, at)
+        and was.is_changed(name) {
+      @view(task) == was.view(task)
+    }
+  }
+
+  // Nor does one switch with a frame that nobody has accounted for.
+  claim every at: Int {
+    if has_frame_at(pc, return_addresses, at) and @view(task) != was.view(task) {
+      was.is_marked(at)
+        or any name: Text { was.is_in(:base, name, at) and was.is_in(:patched, name, at) }
+    }
+  }
+
   claim never panics
   claim never allocates
   claim never frees
@@ -72,8 +89,7 @@ pub fn Machine.checkpoint(edit self, task: TaskId, pc: Int, return_addresses: [I
 // The outermost frame is the one to report, since it's the last that the task will leave.
 fn Machine.outermost_blocker(self, pc: Int, return_addresses: [Int]) -> Blocker? {
   claim (result is none)
-    == (@is_unchanged_at(pc)
-      and every address in return_addresses { @is_unchanged_at(address - 1) })
+    == (@is_safe_at(pc) and every address in return_addresses { @is_safe_at(address - 1) })
   claim if result is some(blocker) { @is_outermost(blocker, pc, return_addresses) }
 
   for address in return_addresses {
@@ -89,7 +105,7 @@ fn Machine.outermost_blocker(self, pc: Int, return_addresses: [Int]) -> Blocker?
 // mark never excuses a routine, even one that the task would only be in after the switch. So the
 // answer is the same for a task in either view.
 inline fn Machine.is_safe(self, address: Int) -> Bool {
-  claim result == @is_unchanged_at(address)
+  claim result == @is_safe_at(address)
 
   if @layout.base.at(address) is some(id) { return not @changed.has(id) }
   @marks.has(address) and not @has_patched_routine_at(address)
@@ -97,6 +113,8 @@ inline fn Machine.is_safe(self, address: Int) -> Bool {
 
 // Firmware is seldom on a code page, so the page table usually saves a search of the whole patch.
 fn Machine.has_patched_routine_at(self, address: Int) -> Bool {
+  claim result == any name: Text { @is_in(:patched, name, address) }
+
   @memory.is_code(:patched, address) and @layout.name_at(:patched, address) is not none
 }
 
