@@ -66,6 +66,32 @@ fn main() {
 
 A view maps a code page exactly when one of its routines' rooms touches it, and has zeros there outside every room. So an address can fault in just one view.
 
+## Frames that aren't the program's
+A frame that's in no routine holds its task, since the stack could be hiding a changed routine. But real stacks have calls into the boot ROM, stubs in RAM, and the processor's marker for an interrupt's return. Mark those addresses as firmware, and a checkpoint goes by the rest of the stack, in a rollback too.
+
+```stet
+import plant/livepatch { Change, Machine }
+
+fn main() {
+  var machine = Machine.new(0x1_0000)
+  machine.load("on_timer", 0x1000, [1, 1, 1, 1])
+  machine.load("weld", 0x1004, [2, 2])
+  arm = machine.spawn("arm")
+  machine.begin([Change { routine: "weld", code: [9, 9] }])
+
+  // The arm is handling an interrupt, so its return address is the processor's marker.
+  Console.print("{machine.checkpoint(arm, 0x1002, [0xffff_fff9])}")  // held
+  machine.mark_firmware(0xffff_fff0, 16)
+  Console.print("{machine.checkpoint(arm, 0x1002, [0xffff_fff9])}")  // switched
+}
+```
+
+- As with routines, a return address belongs to the range that has the byte before it. So a mark of one byte at 0xFFFFFFF9 wouldn't cover that marker.
+- A range needn't be whole pages. It may be on data, or partly or wholly outside the machine, and may touch or overlap others. It lasts as long as the machine.
+- You can mark during an update, as above. That counts from each task's next checkpoint, so a holdout keeps its reason until it reports again.
+- Marking maps nothing, and adds no routine for `room_of` or `routine_at` to find.
+- **A mark makes no difference at an address that a routine has in either view.** A changed routine still holds its task. So does a firmware frame that the switch would leave in the middle of a routine, such as one that the patch adds there. Its reason is an address in no known routine, and `routine_at` in the other view names the one that's in the way.
+
 ## The calls
 | Call | What it does |
 |-|-|
@@ -76,10 +102,11 @@ A view maps a code page exactly when one of its routines' rooms touches it, and 
 | `read`, `write`, `read_u8`, `write_u8`, and the same for `u32` and `u64` | Reach memory as a task does. Numbers are little-endian. |
 | `inspect(view, address, edit into)` | Reads either view without being a task. |
 | `room_of(view, name)`, `routine_at(view, address)` | Give a routine's address and room in a view, and the name of the routine that has an address there. Either may be none. |
+| `mark_firmware(address, size)` | Marks a range whose frames don't hold their task, at any time. It fails with a `MarkError` if the size is under 1 or the address is below 0. |
 | `begin(patch)` | Prepares the patched view, from new code in place for some routines. It fails with a `PatchError`. |
 | `begin_entries(patch)` | The same, for a patch that may also add, move and remove routines. It can fail with a `PlacementError` too. |
 | `checkpoint(task, pc, return_addresses)` | Reports a stack, outermost call first. Returns `:settled`, `:switched` or `:held`. |
-| `holdouts()`, `holdout_count()` | Who has yet to switch. Each has reached no checkpoint, is inside a changed routine, or has an address on its stack that's in no routine, going by its own view. |
+| `holdouts()`, `holdout_count()` | Who has yet to switch. Each has reached no checkpoint, is inside a changed routine, or has an address on its stack that's in no routine, going by its own view, and that no mark excused. |
 | `confirm()`, `roll_back()` | Decide for or against the patch, at any point and for good. After `roll_back`, tasks switch back by the same rule. |
 | `finish()` | Releases the pages, names and addresses that only the abandoned view had, returns how far the pages in use fell, and allows the next update. It's refused until there's a decision and no holdout. |
 | `stage`, `pages_in_use()` | Where the update stands, and how many pages are allocated. |
@@ -87,13 +114,15 @@ A view maps a code page exactly when one of its routines' rooms touches it, and 
 The machine takes a task's word for its stack, so report all of it. For a task that's asleep, call `checkpoint` on its behalf. To share a machine between threads, put it behind a `locked port`, as tests/cores.tests does.
 
 The machine can't tell when you get these wrong, and each can put new code under a task that's partway through the old:
-- **Interrupts.** A return address stands for the call just before it. So for a frame that was interrupted, report one more than the address where it will resume.
+- **Interrupts.** A return address stands for the call just before it. So for a frame that was interrupted, report one more than the address where it will resume. A marker doesn't stand for the frames that were interrupted, so report those too.
 - **New tasks.** `spawn` assumes an empty stack. During an update, start the task at the top of a routine, and don't give it a copy of another's stack, as `fork` would.
 - **Several machines.** Only pass a machine the ids that it made. Another machine's id isn't refused if a task here has the same one.
 
 ## What's proved
 **Tasks**
-- A checkpoint switches a task exactly when it has yet to switch, and every frame that it reports is in a routine of its view whose address, room and bytes are the same in both. No routine on that stack moves or has a byte change under it, and no other call moves it to other code.
+- A checkpoint switches a task exactly when it has yet to switch, and every frame that it reports is in a routine of its view whose address, room and bytes are the same in both, or else at a marked address that no routine has in either view. No routine on that stack moves or has a byte change under it, and no other call moves it to other code.
+- Whatever is marked, a task never switches with a frame in the room that a changed routine has in either view, or with one that's in no routine and no marked range.
+- `mark_firmware` accepts exactly the ranges whose size is at least 1 and that start at 0 or above, and never panics. It marks just those addresses, and changes nothing else: no task's view or reason, no page and no routine. A new machine has no marks, and no other call adds or removes one.
 - Only `spawn` starts a task, and it starts in the view that the others are moving to. Only `exit` ends a task, and only the one that it names. That task's id stays dead.
 - `holdouts` lists exactly the tasks that have yet to switch, each with the name that it was given. Its reason is the outermost frame that held it at its latest checkpoint, as its own view has the routines, or else that it hasn't reported since the update began or was rolled back.
 - A checkpoint never panics, allocates or frees.
@@ -118,25 +147,27 @@ A call that's refused leaves the machine as it was.
 **Where the proofs stop.** They go by the stack that a task reports, and are about one call at a time. The rules that say "only" or "no other call" cover each public method of `Machine`, including any that's added later. Outside `checkpoint`, reads and writes, they're about calls that don't panic: indexes, sums and requirements that aren't proved safe are checked at run time. Running out of memory isn't covered.
 
 ## What's only tested
-- **That a switch takes constant time.** test/constant_time.sh counts the work of an update's first checkpoint, of its first and last switches and those between, and of held and settled checkpoints. It fails if any does more on a machine with 40 times the tasks, routines and pages, for a patch in place or one that adds, moves and removes. It also fails if a frame costs more in a deeper stack, or over twice as much on a page of 4,096 routines as on one of 64.
+- **That a switch takes constant time.** test/constant_time.sh counts the work of an update's first checkpoint, of its first and last switches and those between, and of held and settled checkpoints. It fails if any does more on a machine with 40 times the tasks, routines and pages, for a patch in place or one that adds, moves and removes, with or without marked frames off the code pages. It also fails if a frame costs more in a deeper stack, or over twice as much on a page of 4,096 routines as on one of 64.
 - **That freed pages are really given back.** tests/finishing.tests measures all that a machine holds, and test/freeing.sh watches a process's peak memory through 80 updates of 8 MB.
 - **That a machine doesn't keep growing.** tests/finishing.tests measures it through 100,000 rounds of adding and removing a routine.
 - **That a refused `load`, `map_data` or `begin_entries` takes no memory for the size that it asked for.** tests/refusals.tests draws huge ranges, under a limit on memory.
+- **That a mark takes no memory for its size.** tests/firmware.tests marks the largest range, under a limit on memory.
 - **Sharing between threads,** in a simulation of four cores.
 - Which error a refused call gives, apart from a read's or a write's, and the wording of messages.
 
 tests/model.tests also compares a machine with a plain model through long runs of updates.
 
 ## Speed
-A switch sets one field and lowers one count. The check before it looks up each frame by a binary search of the routines on one page. bench/main.stet gave these times on one core. The larger machine doesn't fit in the processor's caches.
+A switch sets one field and lowers one count. The check before it looks up each frame by a binary search of the routines on one page, and goes through the marks only for a frame that's in none. bench/main.stet gave these times on one core. The larger machine doesn't fit in the processor's caches.
 
 | | 100 routines, 1,000 tasks | 1,000,000 of each |
 |-|-:|-:|
 | A checkpoint with nothing to do | 4 ns | 16 ns |
 | One that switches, with 1 frame | 20 ns | 16 ns |
 | One that switches, with 17 scattered frames | 220 ns | 790 ns |
+| One that switches, with 16 of its 17 frames in the last of 8 marks | 220 ns | 180 ns |
 | `read_u32` | 3 ns | 3 ns |
 
-`begin`, `begin_entries` and `finish` take time in proportion to the patched routines and pages, and `holdouts` to the most tasks that there have been at once. Beginning an update also clears up to one bit for each routine in the machine, and sorts the routines that it adds or moves. Until it's finished, finding one of those by its address is a binary search of them all, which `routine_at` and `holdouts` may do, but never a checkpoint. With a million routines, moving them all takes about 1 µs each to begin and 0.7 µs to finish. While it runs, `begin_entries` may copy a page of a moved routine that ends up the same, and it frees that copy before it returns.
+`begin`, `begin_entries` and `finish` take time in proportion to the patched routines and pages, and `holdouts` to the most tasks that there have been at once. Beginning an update also clears up to one bit for each routine in the machine, and sorts the routines that it adds or moves. Until it's finished, finding one of those by its address is a binary search of them all, which `routine_at` and `holdouts` may do. A checkpoint only does it for a marked frame that's on one of the patched view's code pages, and in none of the base view's routines. With a million routines, moving them all takes about 1 µs each to begin and 0.7 µs to finish. While it runs, `begin_entries` may copy a page of a moved routine that ends up the same, and it frees that copy before it returns.
 
-The page table takes 24 bytes for each page, mapped or not, which is 24 MB for a machine of 4 GB. The index of routines takes as much again for each page up to the last one that has had code, and is extended by the `load` or the `finish` that first needs it. The tables of routines keep room for the most that there have been at once.
+The page table takes 24 bytes for each page, mapped or not, which is 24 MB for a machine of 4 GB. The index of routines takes as much again for each page up to the last one that has had code, and is extended by the `load` or the `finish` that first needs it. It never shrinks, but the machine's size limits it. The tables of routines keep room for the most that there have been at once.
