@@ -120,11 +120,12 @@ The machine can't tell when you get these wrong, and each can put new code under
 
 ## What's proved
 **Tasks**
-- A checkpoint switches a task exactly when it has yet to switch, and every frame that it reports is in a routine of its view whose address, room and bytes are the same in both, or else at a marked address that no routine has in either view. No routine on that stack moves or has a byte change under it, and no other call moves it to other code.
+- A checkpoint switches a task exactly when it has yet to switch and every frame that it reports is safe. A frame is safe if it's in a routine whose address, room and bytes are the same in both views. It's also safe at a marked address that no routine has in either view.
+- A switch never moves a routine on that stack, or changes one of its bytes. No other call moves a task to other code.
 - Whatever is marked, a task never switches with a frame in the room that a changed routine has in either view, or with one that's in no routine and no marked range.
 - `mark_firmware` accepts exactly the ranges whose size is at least 1 and that start at 0 or above, and never panics. It marks just those addresses, and changes nothing else: no task's view or reason, no page and no routine. A new machine has no marks, and no other call adds or removes one.
 - Only `spawn` starts a task, and it starts in the view that the others are moving to. Only `exit` ends a task, and only the one that it names. That task's id stays dead.
-- `holdouts` lists exactly the tasks that have yet to switch, each with the name that it was given. Its reason is the outermost frame that held it at its latest checkpoint, as its own view has the routines, or else that it hasn't reported since the update began or was rolled back.
+- `holdouts` lists exactly the tasks that have yet to switch, each with the name that it was given. Its reason is the outermost frame that held it at its latest checkpoint, named by the routines of its own view. If it hasn't reported since the update began or was rolled back, the reason says so.
 - A checkpoint never panics, allocates or frees.
 
 **Data**
@@ -138,13 +139,23 @@ The machine can't tell when you get these wrong, and each can put new code under
 - `routine_at` names the routine whose room, as `room_of` gives it, has the address, and is none only if there isn't one.
 - `load` accepts a routine exactly when there's no update, its name is new, and its room is at least a byte, inside the machine, and clear of data and other routines. It puts the code in both views, and changes no other routine. It maps only the pages that the room touches, and the rest of a new page is zeros.
 - `begin` accepts a patch exactly when there's no update, each change names a different routine and fits its room, and some byte would change. The patched view then has the patch's code, the views differ only in the routines that it names, and every task still sees what it did.
-- `begin_entries` accepts a patch exactly when there's no update, no name is listed twice, the added names are new and the others exist, new code in place fits, each new room is at least a byte, inside the machine and clear of data, no two routines would overlap afterwards, and some routine would change. The patched view then has the rooms and the code that were asked for, and lacks the routines that were removed. Every other routine is the same in both views, and every task still sees the code and the faults that it did.
+- `begin_entries` accepts a patch only if all of these hold. It's also proved to accept every such patch, provided that it reads the entries correctly, which is only tested.
+  - There's no update, and some routine would change.
+  - No name is listed twice, the added names are new, and the others exist.
+  - New code in place fits, and each new room is at least a byte, inside the machine and clear of data.
+  - No two routines would overlap afterwards.
+- After `begin_entries`, the patched view has the rooms and the code that were asked for, and lacks the routines that were removed. Every other routine is the same in both views, and every task still sees the code and the faults that it did.
 - Neither view's routines or code change from when an update has begun until `finish`, and beginning it doesn't change the base view's. Old code is given up only by `finish`, only after `confirm`, and only when no task is left in it.
 - After `finish`, both views have the patch if it was confirmed. If it was rolled back, they have the routines, rooms, bytes and code pages from before it began. That holds whether or not there are tasks. No byte that a task sees has changed or been unmapped. The page table has no second copy of any page, and the result is how far `pages_in_use`, which counts the pages that the table holds, fell.
 
 A call that's refused leaves the machine as it was.
 
-**Where the proofs stop.** They go by the stack that a task reports, and are about one call at a time. The rules that say "only" or "no other call" cover each public method of `Machine`, including any that's added later. Outside `checkpoint`, reads and writes, they're about calls that don't panic: indexes, sums and requirements that aren't proved safe are checked at run time. Running out of memory isn't covered.
+The rules that say "only" or "no other call" cover each public method of `Machine`, including any that's added later.
+
+**Where the proofs stop**
+- They take your word for each stack and each mark. If a task reports a marked interrupt marker and leaves out the frames that were interrupted, it can switch in the middle of a changed routine.
+- They're about one call at a time, and don't say that an update will ever finish. A frame that never returns can hold up an update, or its rollback, until its task exits.
+- Checkpoints, reads, writes, `inspect` and `mark_firmware` are proved never to panic. For the other calls that's only tested, and the rules above hold whenever the call doesn't panic. Running out of memory isn't covered.
 
 ## What's only tested
 - **That a switch takes constant time.** test/constant_time.sh counts the work of an update's first checkpoint, of its first and last switches and those between, and of held and settled checkpoints. It fails if any does more on a machine with 40 times the tasks, routines and pages, for a patch in place or one that adds, moves and removes, with or without marked frames off the code pages. It also fails if a frame costs more in a deeper stack, or over twice as much on a page of 4,096 routines as on one of 64.
@@ -152,6 +163,7 @@ A call that's refused leaves the machine as it was.
 - **That a machine doesn't keep growing.** tests/finishing.tests measures it through 100,000 rounds of adding and removing a routine.
 - **That a refused `load`, `map_data` or `begin_entries` takes no memory for the size that it asked for.** tests/refusals.tests draws huge ranges, under a limit on memory.
 - **That a mark takes no memory for its size.** tests/firmware.tests marks the largest range, under a limit on memory.
+- **That `begin_entries` never refuses a valid patch by misreading an entry.** tests/model.tests checks which patches it accepts.
 - **Sharing between threads,** in a simulation of four cores.
 - Which error a refused call gives, apart from a read's or a write's, and the wording of messages.
 
