@@ -21,3 +21,29 @@ The documents name each of these, so none is counted as a bug. Worst first, star
 
 ### What's called proved
 One sentence said more than its claims: that `begin_entries` accepts *exactly* the valid patches. The claim reads the entries with the same unproved helper as the code. In a scratch copy where that helper refused every move with spare bytes, all 306 claims were still proved, though tests/entries.tests and tests/model.tests failed. The committed helper is right.
+
+## 2027-01-07, at 63f4011 (a second look)
+**Two bugs found.** The six gaps above still stand, since the code hasn't changed.
+
+### Bugs
+1. **A thread that looks up a routine in its own view can get another routine's address, with no error.** README.md says to find routines "with `room_of`, in the task's own view", and to share a machine through a `locked port` "as tests/cores.tests does". That test calls `view(task)` and then `room_of(view, name)`, through just one update.
+   - **Input.** Start from the machine of the ticket's cases, and begin a patch that moves `weld` (2, 2) to 0x2000 and adds `clamp` (7, 7) at 0x2010. The arm switches at 0x1002, and the patch is confirmed. The arm's thread calls `view(arm)`, and gets `:patched`. The supervisor's thread calls `finish`, and begins a patch that swaps the two routines. The arm's thread goes on to `room_of(:patched, "weld")`, and reads there.
+   - **Right answer.** It finds `weld` at 0x2000, and reads 2. The arm has had no checkpoint in between, so its code hasn't moved.
+   - **What happened.** It got 0x2010, and read 7, so it would run `clamp` in place of `weld`. On two real threads, with 100,000 such swaps back to back, about 23,000 of 6 million lookups went wrong, in each of three runs.
+   - Each call is right by itself, since NOTES.md says that `finish` renames the view. It's README.md's recipe that gives the wrong answer. A caller on one thread meets it too, if it keeps the view until its next `:switched`.
+2. **A machine that keeps adding and removing routines can grow far past its documented cost.**
+   - **Input.** Make a machine of 4,096 pages (17 MB), and load a routine of 16 bytes at the start of each. For each page in turn, add 255 more of that size to fill it, confirm and finish, and then remove those, confirm and finish.
+   - **Right answer.** Memory stays level after the first round, since each ends with the same routines and pages. NOTES.md's rule 13 says so. README.md allows 24 bytes a page for the index, and room for the most routines that there have been at once. The ticket lets the index keep its size, but asks that its cost be documented.
+   - **What happened.** The process's peak rose steadily from 18 MB to 53 MB. With routines of 64 bytes it reached 27 MB, and with routines of one byte 578 MB. It stays level if every round uses the same page. The machine's size does limit it, but at over 30 times that size.
+   - `bytes.memory_size` gave the same number throughout, because it leaves out spare capacity. tests/finishing.tests measures with it, so it doesn't measure "all that a machine holds", as README.md says.
+
+### More gaps for the owner to decide
+1. **Resizing a large routine can copy all of it for a moment.** Growing one of 512 MB by a byte raised the peak by 532 MB, though just one page was added. README.md says only that `begin_entries` "may copy a page".
+2. **`load` briefly takes twice its room, spare bytes included.** One byte of code with 1 GB spare peaked at 2.1 GB. Only a comment in bench/freeing.stet mentions the copy.
+3. **`holdouts` stays slow after a crowd has gone.** Once a million tasks have exited, each call takes 8 ms to list nobody, and behind a `locked port` every task would wait for it. README.md gives this cost.
+
+### What else was tried
+All of it was through built programs that import the package with `stet add`.
+- **Refusals, word for word.** In 300,000 random calls of `map_data`, `load` and `begin_entries`, every refusal named a fault that was really there, and left the base view and the pages in use as they were. The names included empty and blank ones, NUL, a newline, and two spellings of é. Shuffling a patch never changed whether it was accepted, or its result. Each of 60,000 patches was undone exactly by its inverse.
+- **Running code on real threads.** Three interpreters made nested calls, calls through the ROM and interrupts, while a fourth thread changed and moved routines. That found the first bug. With the two lookups wrapped in one locked call, 900,000 updates and 1.9 million switches ran with no mixed code, lost write or jam.
+- **Other shapes.** A room of 1 GB, 200,000 names of 548 bytes that differ only in the middle, 262,144 routines rotated across 4 GB, a stack of 10 million frames and 20 million short-lived tasks each took under 3 s. Only an absurd patch was slow: 100,000 overlapping rooms of 2 GB each took a minute to refuse.
