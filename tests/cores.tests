@@ -1,7 +1,7 @@
 // Real threads share a machine through a locked port.
 import cores
-import livepatch { Machine, TaskId, UpdateError }
-import ./plant { add, data, main_loop, move, new_weld, plant, weld }
+import livepatch { Machine, Room, TaskId, UpdateError }
+import ./plant { add, controller, data, main_loop, move, new_weld, plant, weld }
 
 locked port Shared = Machine {
   begin,
@@ -88,6 +88,45 @@ test "no task loses a routine that's moved, whatever order the cores run in" {
 
     expect Shared.finish() == if keeps_patch { 1 } else { 2 }
     expect Shared.read_u8(Shared.spawn("observer"), weld) == if keeps_patch { 7 } else { 2 }
+  })
+}
+
+// Finds a routine for a task, as README.md says to.
+fn find_room(task: TaskId, name: Str) -> Room? {
+  Shared.room_of(Shared.view(task) else panic("the task is alive"), name)
+}
+
+// Returns whether the update could be finished.
+fn try_to_finish() -> Bool {
+  _ = Shared.finish() catch UpdateError.tasks_remain(_) { return false }
+  true
+}
+
+// Swaps weld and clamp each time that the last update can be finished.
+fn keep_swapping() {
+  var places = [0x2000, 0x2010]
+  for _ in 0..2 * rounds {
+    if try_to_finish() {
+      places.reverse()
+      Shared.begin_entries([move("weld", places[0], [2, 2]), move("clamp", places[1], [7, 7])])
+      Shared.confirm()
+    }
+  }
+}
+
+test "an arm always finds weld while it's swapped, whatever order the cores run in" {
+  var (machine, arm) = controller()
+  machine.begin_entries([move("weld", 0x2000, [2, 2]), add("clamp", 0x2010, [7, 7])])
+  machine.confirm()
+  simulate(only: [], () => with Shared = copy machine {
+    _ = cores.map([0, 1], core => {
+      if core == 1 { return keep_swapping() }
+      for _ in 0..rounds {
+        _ = Shared.checkpoint(arm, 0x1002, [])
+        room = find_room(arm, "weld") else panic("every view has weld")
+        expect Shared.read_u8(arm, room.address) == 2
+      }
+    })
   })
 }
 

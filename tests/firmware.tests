@@ -1,19 +1,9 @@
 // Ranges that are marked as firmware.
 import livepatch { Change, Fault, Holdout, Machine, MarkError, Reason, TaskId, View }
 import tasks
-import ./plant { add, move }
+import ./plant { add, controller, move }
 
 const rom = 0xf000
-
-// A machine with one task. 2 pages are in use.
-fn controller() -> (Machine, TaskId) {
-  var machine = Machine.new(0x1_0000)
-  machine.load("main", 0x1000, [1, 1, 1, 1])
-  machine.load("weld", 0x1004, [2, 2])
-  machine.map_data(0x8000, 0x1000)
-  arm = machine.spawn("arm")
-  (machine, arm)
-}
 
 fn Machine.mark_rom(edit self) { @mark_firmware(rom, 0x100) }
 

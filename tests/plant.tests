@@ -36,6 +36,16 @@ pub fn packed() -> (Machine, TaskId) {
   (machine, arm)
 }
 
+// A machine with one task. 2 pages are in use.
+pub fn controller() -> (Machine, TaskId) {
+  var machine = Machine.new(0x1_0000)
+  machine.load("main", 0x1000, [1, 1, 1, 1])
+  machine.load("weld", 0x1004, [2, 2])
+  machine.map_data(0x8000, 0x1000)
+  arm = machine.spawn("arm")
+  (machine, arm)
+}
+
 pub fn add(routine: Str, address: Int, code: [u8], spare: Size = 0) -> Entry {
   :add(Placement { routine, address, code, spare })
 }
