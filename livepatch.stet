@@ -96,6 +96,16 @@ pub type Machine {
     }
   }
 
+  // Whatever its view is called, a task's routines stay where they are until it switches or exits,
+  // or one is loaded. `checkpoint` has its own claim.
+  claim every pub method except [checkpoint, load] {
+    every task: TaskId, name: Text {
+      if (old self).is_alive(task) and @is_alive(task) {
+        @seen_room(task, name) == (old self).seen_room(task, name)
+      }
+    }
+  }
+
   // A task keeps its name.
   claim every pub method {
     every task: TaskId {

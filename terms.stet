@@ -11,6 +11,11 @@ pub spec fn Machine.seen(self, task: TaskId, address: Int) -> u8? {
   if @view(task) is some(view) { @byte(view, address) } else { none }
 }
 
+// The room that a routine has in the view that a task is in.
+pub spec fn Machine.seen_room(self, task: TaskId, name: Str) -> Room? {
+  if @view(task) is some(view) { @room_of(view, name) } else { none }
+}
+
 // Whether a task sees `bytes` from `address` on.
 pub spec fn Machine.sees(self, task: TaskId, address: Int, bytes: [u8]) -> Bool {
   every i in 0..bytes.size { @seen(task, address + i) == bytes[i] }

@@ -31,6 +31,11 @@ pub fn Machine.checkpoint(edit self, task: TaskId, pc: Int, return_addresses: [I
 
   claim (@view(task) != was.view(task)) == (succeeds and result is :switched)
   claim every other: TaskId { other == task or @view(other) == was.view(other) }
+  claim every any_task: TaskId, name: Text {
+    (any_task == task and succeeds and result is :switched)
+      or @seen_room(any_task, name) == was.seen_room(any_task, name)
+  }
+
   claim if succeeds and result is :held {
     @view(task) is some(view) and @explains(view, @reason_for(task), pc, return_addresses)
   }

@@ -111,7 +111,9 @@ fn code_page(program: Program, number: Int) -> List<u8>? {
   page
 }
 
-data ModelTask { id: TaskId, code: Program, reason: Reason = :no_checkpoint }
+// `view` is what the machine said at the task's own last step, as a thread of its own would know
+// it.
+data ModelTask { id: TaskId, view: View?, code: Program, reason: Reason = :no_checkpoint }
 
 data Model {
   old_code: Program = Map(),
@@ -264,7 +266,8 @@ fn Model.finish_refusal(self) -> UpdateError {
 fn take_step(edit machine: Machine, edit model: Model, step: Step) {
   match step {
     :spawn => if model.tasks.size < 4 {
-      model.tasks.push(ModelTask { id: machine.spawn("task"), code: model.wanted() })
+      id = machine.spawn("task")
+      model.tasks.push(ModelTask { id, view: machine.view(id), code: model.wanted() })
     }
     :exit(who) => if who < model.tasks.size { machine.exit(model.tasks.remove(who).id) }
     :write(who, spot, value) => if who < model.tasks.size {
@@ -275,6 +278,7 @@ fn take_step(edit machine: Machine, edit model: Model, step: Step) {
       stack = returns.map(spot => spot.address())
       outcome = machine.checkpoint(model.tasks[who].id, pc.address(), stack)
       expect outcome == model.checkpoint(who, pc.address(), stack)
+      model.tasks[who].view = machine.view(model.tasks[who].id)
     }
     :load(name, place) => {
       new = place.of(name)
@@ -351,17 +355,33 @@ fn take_step(edit machine: Machine, edit model: Model, step: Step) {
   }
 }
 
+fn room_in(program: Program, name: Str) -> Room? {
+  program.get(name).map(routine => Room { address: routine.address, size: routine.bytes.size })
+}
+
+// The addresses on both sides of each end of every routine, in either program.
+fn Model.edges(self) -> List<Int> {
+  (@old_code.values() + @new_code.values()).flat_map(routine => {
+    [routine.address - 1, routine.address, routine.end() - 1, routine.end()]
+  })
+}
+
+// Compares a task's lookups with its own copy of the routines.
+fn compare_lookups(machine: Machine, model: Model, task: ModelTask) {
+  view = task.view else panic("the task is alive")
+  for name in names {
+    expect machine.room_of(view, name) == room_in(task.code, name)
+  }
+
+  for at in model.edges() {
+    expect machine.routine_at(view, at) == name_at(task.code, at)
+  }
+}
+
 // Compares a view's routines and pages with a program.
 fn compare_view(machine: Machine, model: Model, view: View, program: Program) {
-  for name in names {
-    room = program.get(name).map(each => Room { address: each.address, size: each.bytes.size })
-    expect machine.room_of(view, name) == room
-    for routine in [model.old_code, model.new_code].filter_map(code => code.get(name)) {
-      for at in [routine.address - 1, routine.address, routine.end() - 1, routine.end()] {
-        expect machine.routine_at(view, at) == name_at(program, at)
-      }
-    }
-  }
+  for name in names { expect machine.room_of(view, name) == room_in(program, name) }
+  for at in model.edges() { expect machine.routine_at(view, at) == name_at(program, at) }
 
   var page = List.filled(page_size, u8(0))
   for number in 0..page_count {
@@ -387,6 +407,7 @@ fn compare(machine: Machine, model: Model) {
     expect data == model.data
     expect machine.view(task.id)
       == if task.code == model.old_code { View.base } else { View.patched }
+    compare_lookups(machine, model, task)
     for _, routine in task.code {
       var code = List.filled(routine.bytes.size, u8(0))
       machine.read(task.id, routine.address, edit code)
