@@ -20,6 +20,7 @@
 13. A machine that keeps adding and removing routines doesn't keep growing.
 14. An address that's in no routine and no marked range holds its task, since the stack could be hiding a changed routine. The supervisor is told the address.
 15. Marking, by itself, switches no task, and changes nothing that a task can read or write.
+16. A lookup for a task agrees with the code that the task reads, and changes only when it switches or exits, or a routine is loaded.
 
 ## Other rules
 ### Decided

@@ -35,7 +35,7 @@ demo/main.stet is a longer example, in which three robot arms run a small progra
 ## A fix that outgrows its room
 `begin_entries` takes any mix of `:change`, `:add`, `:move` and `:remove`, in any order. The layout is judged as the patched view will have it, so a room may use addresses that the same patch vacates. A move to a routine's present address resizes it.
 
-**Fixing calls and stored pointers to a moved or removed routine is your job.** The machine doesn't know what its bytes mean. Put each caller's new code in the same patch, or have your interpreter find routines with `room_of`, in the task's own view. Data is shared, so a pointer that's stored there can't be right for both views. Store something that you can look up instead, such as a name's number. A caller that you patch counts as changed, so its tasks wait until they've left it too.
+**Fixing calls and stored pointers to a moved or removed routine is your job.** The machine doesn't know what its bytes mean. Put each caller's new code in the same patch, or have your interpreter find routines with `room_seen_by`, which answers for the code that a task reads. Data is shared, so a pointer that's stored there can't be right for both views. Store something that you can look up instead, such as a name's number. A caller that you patch counts as changed, so its tasks wait until they've left it too.
 
 ```stet
 import plant/livepatch { Change, Machine, Placement }
@@ -55,7 +55,7 @@ fn main() {
   ])
 
   _ = machine.checkpoint(arm, 0x1002, [])  // It's in main_loop, so it switches.
-  if machine.view(arm) is some(view) and machine.room_of(view, "weld") is some(room) {
+  if machine.room_seen_by(arm, "weld") is some(room) {
     Console.print("weld has {room.size} bytes at {room.address.hex(4)}")  // 16 bytes at 3000
   }
 
@@ -63,6 +63,8 @@ fn main() {
   _ = machine.finish()  // The addresses that weld had can now be used again.
 }
 ```
+
+**A view's name only holds until the update is finished.** `finish` renames the tasks' view to `:base`, and the next update gives `:patched` to other code. So don't look a routine up for a task by passing its `view` to `room_of` or `routine_at`: another thread may do both of those in between. `room_seen_by` and `routine_seen_by` take one step, and their answers hold until that task switches or exits, or a routine is loaded.
 
 A view maps a code page exactly when one of its routines' rooms touches it, and has zeros there outside every room. So an address can fault in just one view.
 
@@ -98,10 +100,11 @@ fn main() {
 | `Machine.new(size)` | Makes a machine with addresses from 0 up to `size`. Pages have 4,096 bytes. |
 | `map_data(address, size)` | Maps whole pages of zeros, at any time, where neither view has code. |
 | `load(name, address, code, spare)` | Adds a routine, when there's no update. Code is read-only to tasks. |
-| `spawn(name)`, `exit(task)`, `view(task)` | Add a task, remove it, and say whether it's in the `:base` or the `:patched` view. |
+| `spawn(name)`, `exit(task)`, `view(task)` | Add a task, remove it, and say whether it's in the `:base` or the `:patched` view. That name only holds until `finish`. |
 | `read`, `write`, `read_u8`, `write_u8`, and the same for `u32` and `u64` | Reach memory as a task does. Numbers are little-endian. |
 | `inspect(view, address, edit into)` | Reads either view without being a task. |
-| `room_of(view, name)`, `routine_at(view, address)` | Give a routine's address and room in a view, and the name of the routine that has an address there. Either may be none. |
+| `room_seen_by(task, name)`, `routine_seen_by(task, address)` | Give a routine's address and room, and the name of the routine that has an address, as a task sees them. Either may be none. Like a read, they fail with `NoSuchTask` if it has exited. |
+| `room_of(view, name)`, `routine_at(view, address)` | Give the same for a view, without being a task. |
 | `mark_firmware(address, size)` | Marks a range whose frames don't hold their task, at any time. It fails with a `MarkError` if the size is under 1 or the address is below 0. |
 | `begin(patch)` | Prepares the patched view, from new code in place for some routines. It fails with a `PatchError`. |
 | `begin_entries(patch)` | The same, for a patch that may also add, move and remove routines. It can fail with a `PlacementError` too. |
@@ -137,6 +140,7 @@ The machine can't tell when you get these wrong, and each can put new code under
 **Code**
 - A view maps a code page exactly when one of its routines' rooms touches it, and has zeros there outside every room. No two rooms in a view overlap, and none touches data. A page is only held twice if both views map it and they differ in it.
 - `routine_at` names the routine whose room, as `room_of` gives it, has the address, and is none only if there isn't one.
+- `room_seen_by` and `routine_seen_by` succeed exactly when the task is alive, and give those answers for the view that it reads. The answers change only when that task switches or exits, or a routine is loaded.
 - `load` accepts a routine exactly when there's no update, its name is new, and its room is at least a byte, inside the machine, and clear of data and other routines. It puts the code in both views, and changes no other routine. It maps only the pages that the room touches, and the rest of a new page is zeros.
 - `begin` accepts a patch exactly when there's no update, each change names a different routine and fits its room, and some byte would change. The patched view then has the patch's code, the views differ only in the routines that it names, and every task still sees what it did.
 - `begin_entries` accepts a patch only if all of these hold. It's also proved to accept every such patch, provided that it reads the entries correctly, which is only tested.
@@ -164,7 +168,7 @@ The rules that say "only" or "no other call" cover each public method of `Machin
 - **That a refused `load`, `map_data` or `begin_entries` takes no memory for the size that it asked for.** tests/refusals.tests draws huge ranges, under a limit on memory.
 - **That a mark takes no memory for its size.** tests/firmware.tests marks the largest range, under a limit on memory.
 - **That `begin_entries` never refuses a valid patch by misreading an entry.** tests/model.tests checks which patches it accepts.
-- **Sharing between threads,** in a simulation of four cores.
+- **Sharing between threads,** in simulations of up to four cores, one of them through updates that run back to back.
 - Which error a refused call gives, apart from a read's or a write's, and the wording of messages.
 
 tests/model.tests also compares a machine with a plain model through long runs of updates.

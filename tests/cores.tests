@@ -1,6 +1,6 @@
 // Real threads share a machine through a locked port.
 import cores
-import livepatch { Machine, Room, TaskId, UpdateError }
+import livepatch { Machine, TaskId, UpdateError }
 import ./plant { add, controller, data, main_loop, move, new_weld, plant, weld }
 
 locked port Shared = Machine {
@@ -14,9 +14,9 @@ locked port Shared = Machine {
   pages_in_use,
   read_u8,
   roll_back,
-  room_of,
+  room_seen_by,
+  routine_seen_by,
   spawn,
-  view,
   write_u8,
 }
 
@@ -63,8 +63,7 @@ test "no task sees a mix of old and new code, whatever order the cores run in" {
 fn follow_weld(task: TaskId) {
   for _ in 0..rounds {
     _ = Shared.checkpoint(task, main_loop, [])
-    view = Shared.view(task) else panic("the task is alive")
-    room = Shared.room_of(view, "weld") else panic("both views have weld")
+    room = Shared.room_seen_by(task, "weld") else panic("both views have weld")
     for _ in 0..2 {
       expect Shared.checkpoint(task, room.address + 1, [main_loop + 4]) != :switched
       expect Shared.read_u8(task, room.address + 1) == if room.address == weld { 2 } else { 9 }
@@ -89,11 +88,6 @@ test "no task loses a routine that's moved, whatever order the cores run in" {
     expect Shared.finish() == if keeps_patch { 1 } else { 2 }
     expect Shared.read_u8(Shared.spawn("observer"), weld) == if keeps_patch { 7 } else { 2 }
   })
-}
-
-// Finds a routine for a task, as README.md says to.
-fn find_room(task: TaskId, name: Str) -> Room? {
-  Shared.room_of(Shared.view(task) else panic("the task is alive"), name)
 }
 
 // Returns whether the update could be finished.
@@ -123,8 +117,9 @@ test "an arm always finds weld while it's swapped, whatever order the cores run 
       if core == 1 { return keep_swapping() }
       for _ in 0..rounds {
         _ = Shared.checkpoint(arm, 0x1002, [])
-        room = find_room(arm, "weld") else panic("every view has weld")
+        room = Shared.room_seen_by(arm, "weld") else panic("every view has weld")
         expect Shared.read_u8(arm, room.address) == 2
+        expect Shared.routine_seen_by(arm, room.address) == "weld"
       }
     })
   })

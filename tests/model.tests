@@ -111,9 +111,7 @@ fn code_page(program: Program, number: Int) -> List<u8>? {
   page
 }
 
-// `view` is what the machine said at the task's own last step, as a thread of its own would know
-// it.
-data ModelTask { id: TaskId, view: View?, code: Program, reason: Reason = :no_checkpoint }
+data ModelTask { id: TaskId, code: Program, reason: Reason = :no_checkpoint }
 
 data Model {
   old_code: Program = Map(),
@@ -266,8 +264,7 @@ fn Model.finish_refusal(self) -> UpdateError {
 fn take_step(edit machine: Machine, edit model: Model, step: Step) {
   match step {
     :spawn => if model.tasks.size < 4 {
-      id = machine.spawn("task")
-      model.tasks.push(ModelTask { id, view: machine.view(id), code: model.wanted() })
+      model.tasks.push(ModelTask { id: machine.spawn("task"), code: model.wanted() })
     }
     :exit(who) => if who < model.tasks.size { machine.exit(model.tasks.remove(who).id) }
     :write(who, spot, value) => if who < model.tasks.size {
@@ -278,7 +275,6 @@ fn take_step(edit machine: Machine, edit model: Model, step: Step) {
       stack = returns.map(spot => spot.address())
       outcome = machine.checkpoint(model.tasks[who].id, pc.address(), stack)
       expect outcome == model.checkpoint(who, pc.address(), stack)
-      model.tasks[who].view = machine.view(model.tasks[who].id)
     }
     :load(name, place) => {
       new = place.of(name)
@@ -368,13 +364,12 @@ fn Model.edges(self) -> List<Int> {
 
 // Compares a task's lookups with its own copy of the routines.
 fn compare_lookups(machine: Machine, model: Model, task: ModelTask) {
-  view = task.view else panic("the task is alive")
   for name in names {
-    expect machine.room_of(view, name) == room_in(task.code, name)
+    expect machine.room_seen_by(task.id, name) == room_in(task.code, name)
   }
 
   for at in model.edges() {
-    expect machine.routine_at(view, at) == name_at(task.code, at)
+    expect machine.routine_seen_by(task.id, at) == name_at(task.code, at)
   }
 }
 
