@@ -19,8 +19,8 @@ fn main() {
 
   // The arm is at 0x1101 in weld, and will return to 0x1002 in main_loop.
   _ = machine.checkpoint(arm, 0x1101, [0x1002])
-  for holdout in machine.holdouts() { Console.print("{holdout}") }  // arm is inside weld, …
-  Console.print("{machine.read_u8(arm, 0x1100)}")                   // 2
+  Console.print("{machine.holdouts()[0]}")         // arm is inside weld, at address 4353
+  Console.print("{machine.read_u8(arm, 0x1100)}")  // 2
 
   _ = machine.checkpoint(arm, 0x1002, [])          // It has returned, so it switches.
   Console.print("{machine.read_u8(arm, 0x1100)}")  // 9
@@ -56,7 +56,7 @@ fn main() {
 
   _ = machine.checkpoint(arm, 0x1002, [])  // It's in main_loop, so it switches.
   if machine.room_seen_by(arm, "weld") is some(room) {
-    Console.print("weld has {room.size} bytes at {room.address.hex(4)}")  // 16 bytes at 3000
+    Console.print("weld has {room.size} bytes at {room.address.hex(4)}")  // weld has 16 bytes at 3000
   }
 
   machine.confirm()
