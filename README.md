@@ -71,26 +71,33 @@ A view maps a code page exactly when one of its routines' rooms touches it, and 
 ## Frames that aren't the program's
 A frame that's in no routine holds its task, since the stack could be hiding a changed routine. But real stacks have calls into the boot ROM, stubs in RAM, and the processor's marker for an interrupt's return. Mark those addresses as firmware, and a checkpoint goes by the rest of the stack, in a rollback too.
 
+**Report the whole stack, including the frames that were interrupted.** A marker doesn't stand for them. If you leave them out, a task can switch, and then resume in the middle of the new code.
+
 ```stet
 import plant/livepatch { Change, Machine }
 
 fn main() {
   var machine = Machine.new(0x1_0000)
-  machine.load("on_timer", 0x1000, [1, 1, 1, 1])
+  machine.load("main", 0x1000, [1, 1, 1, 1])
   machine.load("weld", 0x1004, [2, 2])
+  machine.load("on_timer", 0x1100, [3, 3])
+  machine.mark_firmware(0xffff_fff0, 16)
   arm = machine.spawn("arm")
   machine.begin([Change { routine: "weld", code: [9, 9] }])
 
-  // The arm is handling an interrupt, so its return address is the processor's marker.
-  Console.print("{machine.checkpoint(arm, 0x1002, [0xffff_fff9])}")  // held
-  machine.mark_firmware(0xffff_fff0, 16)
-  Console.print("{machine.checkpoint(arm, 0x1002, [0xffff_fff9])}")  // switched
+  // main called weld, which was interrupted and will resume at 0x1005. So the stack has main's
+  // return address, one more than where weld will resume, and then the processor's marker.
+  Console.print("{machine.checkpoint(arm, 0x1100, [0x1002, 0x1005 + 1, 0xffff_fff9])}")  // held
+  Console.print("{machine.holdouts()[0]}")  // arm is inside weld, at address 4102
+
+  // Later it's interrupted in main, and will resume at 0x1002.
+  Console.print("{machine.checkpoint(arm, 0x1100, [0x1002 + 1, 0xffff_fff9])}")  // switched
 }
 ```
 
 - As with routines, a return address belongs to the range that has the byte before it. So a mark of one byte at 0xFFFFFFF9 wouldn't cover that marker.
 - A range needn't be whole pages. It may be on data, or partly or wholly outside the machine, and may touch or overlap others. It lasts as long as the machine.
-- You can mark during an update, as above. That counts from each task's next checkpoint, so a holdout keeps its reason until it reports again.
+- You can mark during an update. That counts from each task's next checkpoint, so a holdout keeps its reason until it reports again.
 - Marking maps nothing, and adds no routine for `room_of` or `routine_at` to find.
 - **A mark makes no difference at an address that a routine has in either view.** A changed routine still holds its task. So does a firmware frame that the switch would leave in the middle of a routine, such as one that the patch adds there. Its reason is an address in no known routine, and `routine_at` in the other view names the one that's in the way.
 
@@ -169,6 +176,7 @@ The rules that say "only" or "no other call" cover each public method of `Machin
 - **That a mark takes no memory for its size.** tests/firmware.tests marks the largest range, under a limit on memory.
 - **That `begin_entries` never refuses a valid patch by misreading an entry.** tests/model.tests checks which patches it accepts.
 - **Sharing between threads,** in simulations of up to four cores, one of them through updates that run back to back.
+- **The examples above.** test/readme.sh runs them, and compares what they print with their comments.
 - Which error a refused call gives, apart from a read's or a write's, and the wording of messages.
 
 tests/model.tests also compares a machine with a plain model through long runs of updates.

@@ -17,8 +17,8 @@ pub type Outcome =
 //
 // `pc` is the address of the task's next instruction. `return_addresses` has the return address of
 // each call that it's inside, outermost first. For a frame that was interrupted, and made no call,
-// give one more than the address where it will resume. A task that's asleep can't report, so do it
-// on its behalf.
+// give one more than the address where it will resume. An interrupt's marker doesn't stand for the
+// frames outside it, so give those too. A task that's asleep can't report, so do it on its behalf.
 pub fn Machine.checkpoint(edit self, task: TaskId, pc: Int, return_addresses: [Int]) -> Outcome
     fails NoSuchTask {
   spec was = old self

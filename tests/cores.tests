@@ -127,12 +127,16 @@ test "an arm always finds weld while it's swapped, whatever order the cores run 
 
 const interrupt_return = 0xffff_fff9
 
-// Reports from inside weld and then from outside it, under an interrupt's marker each time.
+// The stack under a handler, when main_loop was interrupted.
+const in_main_loop = [main_loop + 3, interrupt_return]
+
+// Reports from a handler that's in weld, from one that interrupted weld, and then from neither.
 fn serve_interrupts(task: TaskId) {
   for _ in 0..rounds {
-    expect Shared.checkpoint(task, weld + 1, [interrupt_return]) == :held
+    expect Shared.checkpoint(task, weld + 1, in_main_loop) == :held
+    expect Shared.checkpoint(task, main_loop, [main_loop + 4, weld + 2, interrupt_return]) == :held
     expect Shared.read_u8(task, weld) == 2
-    if Shared.checkpoint(task, main_loop, [interrupt_return]) == :switched { return }
+    if Shared.checkpoint(task, main_loop, in_main_loop) == :switched { return }
   }
 }
 
@@ -149,7 +153,7 @@ test "marks free only the tasks that are outside weld, whatever order the cores 
     })
 
     for arm in arms {
-      expect Shared.checkpoint(arm, main_loop, [interrupt_return]) != :held
+      expect Shared.checkpoint(arm, main_loop, in_main_loop) != :held
     }
 
     expect Shared.finish() == 1

@@ -36,6 +36,14 @@ test "a checkpoint goes by the rest of the stack" {
   expect machine.checkpoint(arm, 0xf020, [0x1002]) == :switched
 }
 
+test "an arm that was interrupted in weld is held, and one that was interrupted in main switches" {
+  var (machine, arm) = controller()
+  machine.mark_firmware(0xffff_fff0, 16)
+  machine.begin_fix()
+  expect machine.hold(arm, 0x1001, [0x1002, 0x1006, 0xffff_fff9]) == :inside("weld", 0x1006)
+  expect machine.checkpoint(arm, 0x1001, [0x1003, 0xffff_fff9]) == :switched
+}
+
 test "a return address belongs to the range that has the byte before it" {
   var (machine, arm) = controller()
   machine.mark_rom()
