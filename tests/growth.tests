@@ -1,0 +1,61 @@
+// Rounds of helpers that come and go. test/growth.sh compares the most memory that they hold.
+import livepatch { Entry, Machine, page_size }
+import ./plant { add, move }
+
+const pages = 32
+
+// How many routines each page keeps.
+table Kept | count: Int {
+  nothing  | 0
+  one      | 1
+  few      | 5
+  many     | 33
+}
+
+// How the helpers leave their page.
+type Exit = removed | removed_one_by_one | moved_away | merged | rolled_back
+
+fn Machine.update(edit self, patch: [Entry]) {
+  @begin_entries(patch)
+  @confirm()
+  _ = @finish()
+}
+
+// Puts helpers on a page after the routines that it keeps, and has them leave again.
+fn Machine.visit(edit self, address: Int, exit: Exit) {
+  names = List.filled_by(200, n => "helper {n}")
+  @begin_entries(List.filled_by(names.size, n => add(names[n], address + n, [7])))
+  if exit is :rolled_back { @roll_back() } else { @confirm() }
+  _ = @finish()
+
+  removals = names.map(name => Entry.remove(name))
+  match exit {
+    :removed => @update(removals)
+    :removed_one_by_one => for removal in removals { @update([removal]) }
+    :moved_away => {
+      @update(List.filled_by(names.size, n => move(names[n], pages * page_size + n, [7])))
+      @update(removals)
+    }
+    :merged => {
+      @update(removals + [add("merged", address, [7], spare: names.size - 1)])
+      @update([:remove("merged")])
+    }
+    :rolled_back => {}
+  }
+}
+
+// Has helpers visit `rounds` pages in turn, twice over. The second time, the tables of routines
+// already have room for the most that there are at once.
+fn churn(kept: Kept, exit: Exit, rounds: Int) {
+  var machine = Machine.new((pages + 1) * page_size)
+  machine.load("last", (pages + 1) * page_size - 1, [1])
+  for page in 0..pages {
+    for n in 0..kept.count { machine.load("kept {page} {n}", page * page_size + n, [1]) }
+  }
+
+  before = machine.pages_in_use()
+  for n in 0..2 * rounds { machine.visit(n % rounds * page_size + kept.count, exit) }
+  expect machine.pages_in_use() == before
+}
+
+test "the rounds end with the pages that they began with" { churn(:few, each(Exit.all), 2) }
