@@ -17,7 +17,7 @@
 10. A view maps a code page exactly when one of its routines' rooms touches it, and the bytes there outside every room are zeros. An address that a view doesn't map gives a fault, and never a panic.
 11. Once a rolled-back patch is finished, it has left no trace: the routines, their names, rooms and bytes, and the code pages are all as they were before it began.
 12. A page is held twice only if both views map it and its bytes differ.
-13. A machine that keeps adding and removing routines doesn't keep growing.
+13. A machine that keeps adding and removing routines doesn't keep growing, whichever pages they're on.
 14. An address that's in no routine and no marked range holds its task, since the stack could be hiding a changed routine. The supervisor is told the address.
 15. Marking, by itself, switches no task, and changes nothing that a task can read or write.
 16. A lookup for a task agrees with the code that the task reads, and changes only when it switches or exits, or a routine is loaded.

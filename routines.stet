@@ -237,8 +237,9 @@ pub fn Routines.remove(edit self, name: Str) {
     edit spans = @by_page[page]
     _ = spans.remove(first_ending_after(spans, start))
 
-    // An empty list would keep its buffer, on every page that ever had code.
-    if spans.is_empty() { spans = [] }
+    // Otherwise each page would keep room for the most routines that it ever had. A list grows by
+    // doubling, so shrinking it at each power of two, and at 0, undoes just that.
+    if (spans.size & (spans.size - 1)) == 0 { spans.shrink_to_fit() }
   }
 
   @vacant.push(id)

@@ -90,7 +90,8 @@ test "the next update starts from the last, and forgets what that changed" {
   expect machine.read_u8(task, weld) == 9 and machine.read_u8(task, paint) == 8
 }
 
-// Unlike `pages_in_use`, this counts all that the machine holds, in the page table or not.
+// Unlike `pages_in_use`, this counts what the machine holds outside the page table too. It leaves
+// out spare capacity, which test/growth.sh counts.
 fn bytes_held(machine: Machine) -> Int {
   bytes.memory_size(machine) else panic("a machine can be measured")
 }
