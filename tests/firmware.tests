@@ -163,3 +163,36 @@ test "a removed routine's addresses only become firmware once the update is fini
     expect machine.checkpoint(arm, 0x1005, []) == :switched
   }
 }
+
+// What the supervisor is told of each holdout.
+fn Machine.told(self) -> List<Text> { @holdouts().map(holdout => "{holdout}") }
+
+test "the supervisor hears that a patch is in the way of a marked frame" {
+  var (machine, arm) = controller()
+  machine.begin_entries([add("clamp", rom, [7], spare: 255)])
+  expect machine.hold(arm, 0x1002, [0xf010]) == :unknown_address(61456)
+  machine.mark_rom()
+  expect machine.told() == ["arm has address 61456 on its stack, in no known routine"]
+
+  expect machine.checkpoint(arm, 0x1002, [0xf010]) == :held
+  expect machine.told() == ["arm is in firmware at address 61456, where the other view has clamp"]
+  expect machine.checkpoint(arm, 0x1002, [0xf100]) == :held
+  expect machine.told() == ["arm is in firmware at address 61696, where the other view has clamp"]
+  expect machine.hold(arm, 0xf020, [0x5000]) == :unknown_address(20480)
+  expect machine.checkpoint(arm, 0x1002, []) == :switched
+}
+
+test "and that the old code is, in a rollback" {
+  var (machine, arm) = controller()
+  machine.load("rom", rom, [0], spare: 255)
+  machine.mark_rom()
+  machine.begin_entries([:remove("rom")])
+  expect machine.hold(arm, 0x1002, [0xf010]) == :inside("rom", 61456)
+
+  belt = machine.spawn("belt")
+  machine.roll_back()
+  expect machine.checkpoint(belt, 0x1002, [0xf010]) == :held
+  expect machine.told() == ["belt is in firmware at address 61456, where the other view has rom"]
+  expect machine.checkpoint(belt, 0x1002, []) == :switched
+  expect machine.finish() succeeds
+}
