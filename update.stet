@@ -40,6 +40,12 @@ pub fn Machine.checkpoint(edit self, task: TaskId, pc: Int, return_addresses: [I
     @view(task) is some(view) and @explains(view, @reason_for(task), pc, return_addresses)
   }
 
+  // The harm that a reason could do: the supervisor is never sent to mark a frame that's marked.
+  claim if succeeds and result is :held and @reason_for(task) is :unknown_address(address) {
+    (address == pc and not @is_marked(pc))
+      or (return_addresses.has(address) and not @is_marked(address - 1))
+  }
+
   claim every other: TaskId { other == task or @reason_for(other) == was.reason_for(other) }
   claim identical(@memory, was.memory) and @stage == was.stage
   claim if fails { identical(self, old self) }
