@@ -1,8 +1,7 @@
 # Notes
 
 ## Open questions about the spec
-- **Should a mark count where there's a routine?** The ticket says that a frame in a marked range doesn't hold its task, and nothing keeps marks and routines apart. Over a changed routine that would break rule 1, so here the routine wins: the mark is accepted, and makes no difference at an address that a routine has in either view. The alternative is to refuse such a mark, and any `load` or patch that puts a routine in one.
-- **Should that go for a routine that only the other view has?** Here it does, since the switch would leave the task partway through a routine that it never entered. The task is held as it would be with no mark, by an address in no known routine. So a patch that puts a routine over a firmware frame waits for that frame to return. The alternative is to go by the task's own view alone, and let it switch.
+None.
 
 ## Rules that must always hold
 1. A task never switches views while a routine that was changed, added, moved or removed is on its stack, even in a marked range. It switches at its first checkpoint where every frame is in an unchanged routine or in firmware.
@@ -25,6 +24,8 @@
 ## Other rules
 ### Decided
 - A patch that isn't confirmed may be rolled back, and tasks return to the old code by the same rule that moved them.
+- A mark excuses no address that a routine has in either view.
+- No patch is refused for a mark. So one that puts a routine over a firmware frame waits for that frame to return, or to be rolled back.
 - "Constant time" covers the switch, and not reading the stack. That searches one page's routines for each frame, and then the marks if it's in none. A marked frame that's on a code page also searches the routines that the patch adds or moves.
 - Every frame but the innermost is taken to be a call, so the caller adds 1 to the address of a frame that was interrupted.
 - A new task has an empty stack. During an update it starts in the view that the others are moving to.
@@ -52,6 +53,7 @@
 - The supervisor may mark a range as firmware at any time, by its address and size. An address is in firmware if it's marked and no routine has it in either view. A frame there doesn't hold its task, in a rollback too.
 - A range needn't be whole pages. It may be on data or code, be partly or wholly outside the machine, end past the largest Int, and touch or overlap other ranges. It lasts as long as the machine.
 - A range is refused if its size is under 1, or else if it starts below 0.
+- If the frame that holds a task was marked at its checkpoint, and only the other view has a routine there, the reason says so, with the address as reported and that routine's name. That goes for a rollback too.
 - A mark counts from each task's next checkpoint, so a holdout keeps its reason until it reports again.
 - Marking maps nothing, takes no memory for the range's size, and adds no routine for the lookups to find.
 

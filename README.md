@@ -99,7 +99,7 @@ fn main() {
 - A range needn't be whole pages. It may be on data, or partly or wholly outside the machine, and may touch or overlap others. It lasts as long as the machine.
 - You can mark during an update. That counts from each task's next checkpoint, so a holdout keeps its reason until it reports again.
 - Marking maps nothing, and adds no routine for `room_of` or `routine_at` to find.
-- **A mark makes no difference at an address that a routine has in either view.** A changed routine still holds its task. So does a firmware frame that the switch would leave in the middle of a routine, such as one that the patch adds there. Its reason is an address in no known routine, and `routine_at` in the other view names the one that's in the way.
+- **A mark makes no difference at an address that a routine has in either view.** A changed routine still holds its task. So does a firmware frame that the switch would leave in the middle of a routine, such as one that the patch adds there. No patch is refused for that, but the task's reason is `:in_firmware`, as in "arm is in firmware at address 61456, where the other view has clamp". If that frame will never return, roll the patch back, which you can't do once you've confirmed it. In a rollback, the routine that it names is the old code's.
 
 ## The calls
 | Call | What it does |
@@ -116,7 +116,7 @@ fn main() {
 | `begin(patch)` | Prepares the patched view, from new code in place for some routines. It fails with a `PatchError`. |
 | `begin_entries(patch)` | The same, for a patch that may also add, move and remove routines. It can fail with a `PlacementError` too. |
 | `checkpoint(task, pc, return_addresses)` | Reports a stack, outermost call first. Returns `:settled`, `:switched` or `:held`. |
-| `holdouts()`, `holdout_count()` | Who has yet to switch. Each has reached no checkpoint, is inside a changed routine, or has an address on its stack that's in no routine, going by its own view, and that no mark excused. |
+| `holdouts()`, `holdout_count()` | Who has yet to switch. Each has reached no checkpoint, is inside a changed routine, has an unmarked address on its stack that's in no routine, or is in firmware where only the other view has a routine. A stack is read by its task's own view. |
 | `confirm()`, `roll_back()` | Decide for or against the patch, at any point and for good. After `roll_back`, tasks switch back by the same rule. |
 | `finish()` | Releases the pages, names and addresses that only the abandoned view had, returns how far the pages in use fell, and allows the next update. It's refused until there's a decision and no holdout. |
 | `stage`, `pages_in_use()` | Where the update stands, and how many pages are allocated. |
@@ -135,7 +135,7 @@ The machine can't tell when you get these wrong, and each can put new code under
 - Whatever is marked, a task never switches with a frame in the room that a changed routine has in either view, or with one that's in no routine and no marked range.
 - `mark_firmware` accepts exactly the ranges whose size is at least 1 and that start at 0 or above, and never panics. It marks just those addresses, and changes nothing else: no task's view or reason, no page and no routine. A new machine has no marks, and no other call adds or removes one.
 - Only `spawn` starts a task, and it starts in the view that the others are moving to. Only `exit` ends a task, and only the one that it names. That task's id stays dead.
-- `holdouts` lists exactly the tasks that have yet to switch, each with the name that it was given. Its reason is the outermost frame that held it at its latest checkpoint, named by the routines of its own view. If it hasn't reported since the update began or was rolled back, the reason says so.
+- `holdouts` lists exactly the tasks that have yet to switch, each with the name that it was given. Its reason is the outermost frame that held it at its latest checkpoint, named by the routines of its own view. A frame that's in none of those is only called unknown if it wasn't marked at that checkpoint. If it was, the reason names the other view's routine there. If the task hasn't reported since the update began or was rolled back, the reason says so.
 - A checkpoint never panics, allocates or frees.
 
 **Data**

@@ -8,6 +8,10 @@ pub const page_size = 4096
 
 pub type View = base | patched
 
+pub fn View.other(self) -> View {
+  if self is :base { :patched } else { :base }
+}
+
 // Each case has the first address that couldn't be reached.
 pub type Fault = unmapped(Int) | read_only(Int)
 

@@ -21,8 +21,9 @@ pub fn Side.other(self) -> Side {
 }
 
 // The frame that kept a task from crossing, by the address that was reported for it and the one
-// that it's executing.
-pub data Blocker { address: Int, executing: Int }
+// that it's executing. `is_marked` is as of that report, since a later mark doesn't change a
+// reason.
+pub data Blocker { address: Int, executing: Int, is_marked: Bool }
 
 // A blocker only counts in the round that it was seen in.
 data Hold { round: Size, blocker: Blocker }

@@ -30,7 +30,7 @@ test "a blocker is forgotten once the target changes" {
   var roster = Roster.new()
   task = roster.add("task")
   roster.turn_around()
-  blocker = Blocker { address: 7, executing: 6 }
+  blocker = Blocker { address: 7, executing: 6, is_marked: false }
   roster.hold(task, blocker)
   expect roster.stragglers()[0].blocker == blocker
   roster.turn_around()

@@ -258,7 +258,12 @@ spec fn Machine.is_true_of(self, view: View, reason: Reason, reported: Int, at: 
     :no_checkpoint => false
     :inside(name, address) => address == reported and @is_in(view, name, at) and @is_changed(name)
     :unknown_address(address) => address == reported
-      and not @is_firmware(at)
+      and not @is_marked(at)
       and every name: Text { not @is_in(view, name, at) }
+    :in_firmware(name, address) => address == reported
+      and @is_marked(at)
+      and every either: View, routine: Text {
+        @is_in(either, routine, at) == (either != view and routine == name)
+      }
   }
 }

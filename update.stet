@@ -106,10 +106,14 @@ fn Machine.outermost_blocker(self, pc: Int, return_addresses: [Int]) -> Blocker?
   for address in return_addresses {
     // A return address follows its call, so it's past the end of a routine that ends in one.
     executing = if address > 0 { address - 1 } else { -1 }
-    if not @is_safe(executing) { return Blocker { address, executing } }
+    if not @is_safe(executing) { return @blocker_at(address, executing) }
   }
 
-  if @is_safe(pc) { none } else { Blocker { address: pc, executing: pc } }
+  if @is_safe(pc) { none } else { @blocker_at(pc, pc) }
+}
+
+fn Machine.blocker_at(self, address: Int, executing: Int) -> Blocker {
+  Blocker { address, executing, is_marked: @marks.has(executing) }
 }
 
 // A frame in no routine means that the stack can't be trusted, so it's only safe if it's marked. A
@@ -133,11 +137,12 @@ fn Machine.has_patched_routine_at(self, address: Int) -> Bool {
 pub fn Machine.holdout_count(self) -> Size { @tasks.behind }
 
 // Why a task hasn't switched, as of its latest checkpoint. An address is as the task reported it,
-// and a routine is the one that the task's own view has there.
+// and its frame is read by the routines of the task's own view.
 pub type Reason =
-  | no_checkpoint         // It hasn't reported since it became due to switch.
-  | inside(Text, Int)     // The outermost changed routine on its stack, and that frame's address.
-  | unknown_address(Int)  // A frame that's in no routine, and that no mark excused.
+  | no_checkpoint           // It hasn't reported since it became due to switch.
+  | inside(Text, Int)       // The outermost changed routine on its stack, and that frame's address.
+  | unknown_address(Int)    // A frame that's in no routine, and wasn't marked.
+  | in_firmware(Text, Int)  // The other view's routine, at a marked frame that's in none here.
 
 pub data Holdout { task: TaskId, name: Text, reason: Reason }
 
@@ -147,6 +152,8 @@ Holdout is Shown {
       :no_checkpoint => "{@name} hasn't reached a checkpoint"
       :inside(routine, address) => "{@name} is inside {routine}, at address {address}"
       :unknown_address(address) => "{@name} has address {address} on its stack, in no known routine"
+      :in_firmware(routine, address) =>
+        "{@name} is in firmware at address {address}, where the other view has {routine}"
     }
   }
 }
@@ -172,9 +179,13 @@ pub fn Machine.holdouts(self) -> List<Holdout> {
 }
 
 fn reason_in(rooms: Layout, view: View, blocker: Blocker?) -> Reason {
-  Blocker { address, executing } = blocker else return :no_checkpoint
-  name = rooms.name_at(view, executing) else return :unknown_address(address)
-  :inside(name, address)
+  Blocker { address, executing, is_marked } = blocker else return :no_checkpoint
+  if rooms.name_at(view, executing) is some(name) { return :inside(name, address) }
+  if is_marked and rooms.name_at(view.other(), executing) is some(name) {
+    return :in_firmware(name, address)
+  }
+
+  :unknown_address(address)
 }
 
 pub type UpdateError =

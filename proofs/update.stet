@@ -7,12 +7,14 @@ spec fn Machine.is_safe_at(self, address: Int) -> Bool { @is_clear_at(:base, add
 // Whether a blocker is the outermost frame of a stack that isn't safe.
 spec fn Machine.is_outermost(self, blocker: Blocker, pc: Int, return_addresses: [Int]) -> Bool {
   not @is_safe_at(blocker.executing)
+    and blocker.is_marked == @is_marked(blocker.executing)
     and ((any depth, address in return_addresses {
       blocker.address == address
         and blocker.executing == max(address, 0) - 1
         and every outer in 0..depth { @is_safe_at(return_addresses[outer] - 1) }
     })
-      or (blocker == Blocker { address: pc, executing: pc }
+      or (blocker.address == pc
+        and blocker.executing == pc
         and every address in return_addresses { @is_safe_at(address - 1) }))
 }
 

@@ -140,7 +140,7 @@ test "a task switches neither into nor out of a routine that a patch puts in a m
   machine.begin_entries([
     if name == "weld" { move(name, rom, [7, 7]) } else { add(name, rom, [7, 7]) },
   ])
-  expect machine.hold(arm, rom + 1, []) == :unknown_address(rom + 1)
+  expect machine.hold(arm, rom + 1, []) == :in_firmware(name, rom + 1)
   expect machine.checkpoint(arm, rom + 2, []) == :switched
   machine.roll_back()
   expect machine.hold(arm, rom + 1, []) == :inside(name, rom + 1)
@@ -155,7 +155,7 @@ test "a removed routine's addresses only become firmware once the update is fini
   expect machine.checkpoint(arm, 0x1002, []) == :switched
   if each(false, true) {
     machine.roll_back()
-    expect machine.hold(arm, 0x1005, []) == :unknown_address(0x1005)
+    expect machine.hold(arm, 0x1005, []) == :in_firmware("weld", 0x1005)
   } else {
     machine.confirm()
     _ = machine.finish()

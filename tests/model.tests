@@ -139,15 +139,26 @@ fn Model.pages_in_use(self) -> Int {
   count
 }
 
-fn Model.is_firmware(self, address: Int) -> Bool {
+fn Model.is_marked(self, address: Int) -> Bool {
   @marks.any(((start, end)) => start <= address < end)
+}
+
+fn Model.is_firmware(self, address: Int) -> Bool {
+  @is_marked(address)
     and name_at(@old_code, address) is none
     and name_at(@new_code, address) is none
 }
 
 fn Model.objection(self, who: Int, executing: Int, reported: Int) -> Reason? {
   if @is_firmware(executing) { return none }
-  name = name_at(@tasks[who].code, executing) else return :unknown_address(reported)
+  name = name_at(@tasks[who].code, executing) else {
+    if @is_marked(executing) and name_at(@wanted(), executing) is some(other) {
+      return :in_firmware(other, reported)
+    }
+
+    return :unknown_address(reported)
+  }
+
   if @old_code.get(name) == @new_code.get(name) { none } else { :inside(name, reported) }
 }
 
@@ -417,8 +428,15 @@ fn compare(machine: Machine, model: Model) {
   }
 }
 
-// How many updates were finished, of each kind, and how many tasks switched while in firmware.
-data Tally { in_place: Int = 0, moved: Int = 0, rolled_back: Int = 0, in_firmware: Int = 0 }
+// How many updates were finished, of each kind, and how many checkpoints switched a task that was
+// in firmware, or held it there.
+data Tally {
+  in_place: Int = 0,
+  moved: Int = 0,
+  rolled_back: Int = 0,
+  in_firmware: Int = 0,
+  held_in_firmware: Int = 0,
+}
 
 fn run(steps: [Step]) -> Tally {
   var machine = Machine.new(page_count * page_size), model = Model {}, tally = Tally {}
@@ -436,6 +454,12 @@ fn run(steps: [Step]) -> Tally {
     compare(machine, model)
     if step is :checkpoint(_, pc, _) and machine.holdout_count() < behind {
       tally.in_firmware += Int(model.is_firmware(pc.address()))
+    }
+
+    if step is :checkpoint(who, _, _)
+        and model.tasks.get(who) is some(task)
+        and task.code != model.wanted() {
+      tally.held_in_firmware += Int(task.reason is :in_firmware(_, _))
     }
 
     if model.stage is :idle {
@@ -526,6 +550,33 @@ test "they agree when some addresses are marked" (seed: u64) { _ = run(marked_wa
 
 test "a marked walk does switch tasks that are in firmware" {
   expect run(marked_walk(1, 4000)).in_firmware >= 10
+}
+
+// A marked walk seldom has a frame where only the other view has a routine. In this one, each patch
+// adds or removes a routine that covers every frame. Those addresses are marked partway through.
+fn covering_walk(seed: u64, size: Size) -> List<Step> {
+  spot = Spot { zone: 2, offset: -2 }
+  var rng = random.new(~seed)
+  var steps = long_walk(seed, size, true).map(step => match step {
+    :checkpoint(who, pc, returns) =>
+      Step.checkpoint(who, Spot { ..pc, zone: 2 }, returns.map(frame => Spot { ..frame, zone: 2 }))
+    :begin(_) | :begin_entries(_) => :begin_entries([
+      if rng.below(2) == 0 { :add(5, Place { spot, code: [], spare: 3 }) } else { :remove(5) },
+    ])
+    :load(_, _) | :map_data(_) => :spawn  // They could take that routine's place for good.
+    else => step
+  })
+
+  steps.insert(rng.below(size / 2), :mark(Extent { spot, length: :page }))
+  steps
+}
+
+test "they agree when patches are in the way of marked frames" (seed: u64) {
+  _ = run(covering_walk(seed, 100))
+}
+
+test "a covering walk does hold tasks that are in firmware" {
+  expect run(covering_walk(1, 1000)).held_in_firmware >= 10
 }
 
 test "a long walk does finish updates" {
