@@ -46,18 +46,25 @@ for update in ":trial, :in_place" ":confirmed, :in_place" ":rolling_back, :in_pl
   done
 done
 
-# Prints the work of one switch, given the routines on the page and the frames on the stack.
-work_of_switch() {
-  without=$(work_of "switch_in_crowd($1, $2, false)")
-  with=$(work_of "switch_in_crowd($1, $2, true)")
+# Prints the work of the checkpoint that a function makes if its last argument is true, given the
+# function and its other arguments.
+work_of_report() {
+  without=$(work_of "$1($2, false)")
+  with=$(work_of "$1($2, true)")
   echo $((with - without))
 }
 
 # A binary search of 4,096 routines takes twice as long as one of 64.
-plain=$(work_of_switch 64 30)
-crowded=$(work_of_switch 4096 30)
-deep=$(work_of_switch 64 3000)
+plain=$(work_of_report switch_in_crowd "64, 30")
+crowded=$(work_of_report switch_in_crowd "4096, 30")
+deep=$(work_of_report switch_in_crowd "64, 3000")
 echo "a switch: $plain units, $crowded with 64 times the routines, $deep with 100 times the frames"
 if [ $plain -le 0 ]; then echo "No work was counted."; exit 1; fi
 if [ $crowded -gt $((2 * plain)) ]; then echo "A full page is searched too slowly."; exit 1; fi
 if [ $deep -gt $((100 * plain)) ]; then echo "A frame costs more in a deeper stack."; exit 1; fi
+
+few=$(work_of_report switch_beside_main 100)
+many=$(work_of_report switch_beside_main 1_000_000)
+echo "a marked frame beside main: $few units with 100 routines added, and $many with a million"
+if [ $few -le 0 ]; then echo "No work was counted."; exit 1; fi
+if [ $many -gt $few ]; then echo "That isn't constant time."; exit 1; fi

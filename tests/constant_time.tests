@@ -92,3 +92,16 @@ fn switch_in_crowd(crowd: Size, depth: Size, reports: Bool) {
 test "a task switches with a deep stack, on a page that's full of routines" {
   switch_in_crowd(page_size, 3000, true)
 }
+
+// Switches a task if `reports`, from a marked frame on main's page, under a patch that adds `count`
+// routines.
+fn switch_beside_main(count: Size, reports: Bool) {
+  var machine = Machine.new(1 << 28)
+  machine.load("main", 0x1000, [1, 1, 1, 1])
+  machine.mark_firmware(0x1800, 16)
+  task = machine.spawn("arm")
+  machine.begin_entries(List.filled_by(count, n => add("r{n}", 0x2000 + 16 * n, [7])))
+  if reports { machine.check_in([task], 0x1804, [], :switched) }
+}
+
+test "a task switches from a marked frame on a code page" { switch_beside_main(100, true) }
