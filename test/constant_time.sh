@@ -63,8 +63,20 @@ if [ $plain -le 0 ]; then echo "No work was counted."; exit 1; fi
 if [ $crowded -gt $((2 * plain)) ]; then echo "A full page is searched too slowly."; exit 1; fi
 if [ $deep -gt $((100 * plain)) ]; then echo "A frame costs more in a deeper stack."; exit 1; fi
 
-few=$(work_of_report switch_beside_main 100)
-many=$(work_of_report switch_beside_main 1_000_000)
-echo "a marked frame beside main: $few units with 100 routines added, and $many with a million"
-if [ $few -le 0 ]; then echo "No work was counted."; exit 1; fi
-if [ $many -gt $few ]; then echo "That isn't constant time."; exit 1; fi
+# Fails unless a function's checkpoint does the same work with two sets of arguments.
+compare() {
+  few=$(work_of_report $1 "$2")
+  many=$(work_of_report $1 "$3")
+  echo "$1: $few units for ($2), and $many for ($3)"
+  if [ $few -le 0 ]; then echo "No work was counted."; exit 1; fi
+  if [ $many -ne $few ]; then echo "That isn't constant time."; exit 1; fi
+}
+
+for stage in trial rolling_back; do
+  for place in in_main beside_main between_new_rooms in_new_room between_old_rooms in_data \
+      unmapped outside; do
+    compare report_from ":$place, :$stage, 2" ":$place, :$stage, $large"
+  done
+done
+
+compare switch_beside_main 100 1_000_000

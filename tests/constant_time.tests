@@ -105,3 +105,46 @@ fn switch_beside_main(count: Size, reports: Bool) {
 }
 
 test "a task switches from a marked frame on a code page" { switch_beside_main(100, true) }
+
+// Each kind of place that a marked frame can be. The patch's rooms have a byte each, 2 bytes apart
+// from 0x2000 on, so that a larger patch also crowds that page.
+table Place         | address: Int | outcome: Outcome {
+  in_main           | 0x1002       | :switched
+  beside_main       | 0x1804       | :switched
+  between_new_rooms | 0x2001       | :switched
+  in_new_room       | 0x2002       | :held
+  between_old_rooms | 0x10_0001    | :switched
+  in_data           | 0x20_0000    | :switched
+  unmapped          | 0            | :switched
+  outside           | 0xffff_fff8  | :switched
+}
+
+// Reports a frame at `place` if `reports`. Every address is marked, and the patch adds `count`
+// routines and moves as many. It takes those from the pages after one that's the same for any
+// count.
+fn report_from(place: Place, stage: Stage, count: Size, reports: Bool) {
+  var machine = Machine.new(1 << 22), patch = List<Entry>()
+  machine.load("main", 0x1000, [1, 1, 1, 1])
+  machine.load("stays", 0x10_0000, [1])
+  machine.load("goes", 0x10_0002, [1])
+  machine.map_data(0x20_0000, page_size)
+  machine.mark_firmware(0, 1 << 32)
+  patch.push(:remove("goes"))
+  for n in 0..count {
+    machine.load("r{n}", 0x10_1000 + n, [1])
+    patch += [add("new {n}", 0x2000 + 4 * n, [7]), move("r{n}", 0x2002 + 4 * n, [1])]
+  }
+
+  task = machine.spawn("arm")
+  machine.begin_entries(patch)
+  if stage is :rolling_back {
+    machine.check_in([task], 0x1000, [], :switched)
+    machine.roll_back()
+  }
+
+  if reports { machine.check_in([task], place.address, [], place.outcome) }
+}
+
+test "a marked frame in each place has the outcome that's listed for it" {
+  report_from(each(Place.all), each(Stage.trial, :rolling_back), 8, true)
+}
