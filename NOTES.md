@@ -8,7 +8,7 @@ None.
 2. Data written through either view is visible through both at once. Only a write changes it, and it's never unmapped.
 3. No page is freed while a task's view still maps it, and no old page before the patch has been confirmed. `finish`, and nothing else, releases the pages, names and addresses that only the abandoned view had, and both views then have what was decided on.
 4. The two views differ only in the changed routines and in which pages those need. Until a task switches, it sees the same code and faults as before.
-5. Switching takes constant time, however many tasks, pages and routines there are.
+5. Switching takes constant time, however many tasks, pages and routines there are, and however large the patch, with marked frames anywhere.
 6. The supervisor's list has exactly the tasks that are holding up the update, each with its reason.
 7. A call that's refused changes nothing, and takes no memory for a size that it asked for.
 8. Only `exit` ends a task, and only the one that it names.
@@ -26,7 +26,7 @@ None.
 - A patch that isn't confirmed may be rolled back, and tasks return to the old code by the same rule that moved them.
 - A mark excuses no address that a routine has in either view.
 - No patch is refused for a mark. So one that puts a routine over a firmware frame waits for that frame to return, or to be rolled back.
-- "Constant time" covers the switch, and not reading the stack. That searches one page's routines for each frame, and then the marks if it's in none. A marked frame that's on a code page also searches the routines that the patch adds or moves.
+- "Constant time" covers the switch, and not reading the stack. That searches one page's routines for each frame, and then the marks if it's in none or holds its task. None of that depends on the patch's size.
 - Every frame but the innermost is taken to be a call, so the caller adds 1 to the address of a frame that was interrupted.
 - A new task has an empty stack. During an update it starts in the view that the others are moving to.
 - Another machine's task ids aren't detected. An id only means something to the machine that made it, and to copies that were made after it was spawned.

@@ -169,7 +169,7 @@ The rules that say "only" or "no other call" cover each public method of `Machin
 - Checkpoints, reads, writes, `inspect` and `mark_firmware` are proved never to panic. For the other calls that's only tested, and the rules above hold whenever the call doesn't panic. Running out of memory isn't covered.
 
 ## What's only tested
-- **That a switch takes constant time.** test/constant_time.sh counts the work of an update's first checkpoint, of its first and last switches and those between, and of held and settled checkpoints. It fails if any does more on a machine with 40 times the tasks, routines and pages, for a patch in place or one that adds, moves and removes, with or without marked frames off the code pages. It also fails if a frame costs more in a deeper stack, or over twice as much on a page of 4,096 routines as on one of 64.
+- **That a switch takes constant time.** test/constant_time.sh counts the work of an update's first checkpoint, of its first and last switches and those between, and of held and settled checkpoints. It fails if any does more on a machine with 40 times the tasks, routines and pages, for a patch in place or one that adds, moves and removes, with or without marked frames. A marked frame has to cost just the same under a small patch and a large one, in each of eight kinds of place, and under a million new routines when it's on a code page. The script also fails if a frame costs more in a deeper stack, or over twice as much on a page of 4,096 routines as on one of 64.
 - **That freed pages are really given back.** tests/finishing.tests measures what a machine holds, apart from spare capacity, and test/freeing.sh watches a process's peak memory through 80 updates of 8 MB.
 - **That a machine doesn't keep growing.** tests/finishing.tests measures it through 100,000 rounds of adding and removing a routine. test/growth.sh counts the heap, spare capacity included, as helpers come and go on pages that keep other routines. It also watches a process's peak as each of 4,096 pages is filled and emptied, and as one helper visits 900,000 empty pages.
 - **That a refused `load`, `map_data` or `begin_entries` takes no memory for the size that it asked for.** tests/refusals.tests draws huge ranges, under a limit on memory.
@@ -182,7 +182,7 @@ The rules that say "only" or "no other call" cover each public method of `Machin
 tests/model.tests also compares a machine with a plain model through long runs of updates.
 
 ## Speed
-A switch sets one field and lowers one count. The check before it looks up each frame by a binary search of the routines on one page, and goes through the marks only for a frame that's in none. bench/main.stet gave these times on one core. The larger machine doesn't fit in the processor's caches.
+A switch sets one field and lowers one count. The check before it looks up each frame by a binary search of the routines on one page, and goes through the marks only for a frame that's in none, or that holds its task. Whether the patch puts a routine at a marked frame is one bit in a table. bench/main.stet gave these times on one core. The larger machine doesn't fit in the processor's caches.
 
 | | 100 routines, 1,000 tasks | 1,000,000 of each |
 |-|-:|-:|
@@ -192,6 +192,6 @@ A switch sets one field and lowers one count. The check before it looks up each 
 | One that switches, with 16 of its 17 frames in the last of 8 marks | 220 ns | 180 ns |
 | `read_u32` | 3 ns | 3 ns |
 
-`begin`, `begin_entries` and `finish` take time in proportion to the patched routines and pages, and `holdouts` to the most tasks that there have been at once. Beginning an update also clears up to one bit for each routine in the machine, and sorts the routines that it adds or moves. Until it's finished, finding one of those by its address is a binary search of them all, which `routine_at` and `holdouts` may do. A checkpoint only does it for a marked frame that's on one of the patched view's code pages, and in none of the base view's routines. With a million routines, moving them all takes about 1 µs each to begin and 0.7 µs to finish. While it runs, `begin_entries` may copy a page of a moved routine that ends up the same, and it frees that copy before it returns.
+`begin`, `begin_entries` and `finish` take time in proportion to the patched routines and pages, and `holdouts` to the most tasks that there have been at once. Beginning an update also clears up to one bit for each routine in the machine, and sorts the routines that it adds or moves. Until it's finished, finding one of those by its address is a binary search of them all, which `routine_at` and `holdouts` may do. A checkpoint never does. With a million routines, moving them all takes about 1 µs each to begin and 0.7 µs to finish. While it runs, `begin_entries` may copy a page of a moved routine that ends up the same, and it frees that copy before it returns.
 
-The page table takes 24 bytes for each page, mapped or not, which is 24 MB for a machine of 4 GB. The index of routines takes as much again for each page up to the last one that has had code, and is extended by the `load` or the `finish` that first needs it. It never shrinks, but the machine's size limits it. Each page's list in it grows and shrinks with the routines that are there. The tables of routines keep room for the most that there have been at once.
+The page table takes 24 bytes for each page, mapped or not, which is 24 MB for a machine of 4 GB. The index of routines takes as much again for each page up to the last one that has had code, and is extended by the `load` or the `finish` that first needs it. It never shrinks, but the machine's size limits it. Each page's list in it grows and shrinks with the routines that are there. The tables of routines keep room for the most that there have been at once. During an update, the table of new rooms takes about 512 bytes for each page that they partly cover, and about 2 KB for each 64 pages that they touch. `finish` frees all of it but 24 bytes for each 64 pages, up to the last that has had one.

@@ -3,6 +3,7 @@
 // The patched view's layout is kept as its differences from the base's. So an update costs no more
 // in a larger program, and one that's rolled back never touches the base's table.
 
+import ./footprint { Footprint }
 import ./memory { View, page_size, touches_page_of }
 import ./routines { Room, Routine, Routines }
 
@@ -17,6 +18,8 @@ pub type Layout {
   moves: Moves = Map(),
   // The new rooms again, in the order of their addresses.
   arrivals: List<Routine> = [],
+  // And their addresses, which a checkpoint can ask about without a search.
+  arriving: Footprint = Footprint.new(),
 }
   claim every name, room in @moves { room != @base.room(name) }
   claim lists(@arrivals, @moves)
@@ -25,6 +28,11 @@ pub type Layout {
   }
 
   claim is_disjoint(@base, @moves)
+  claim every at: Int { @arriving.has(at) == has_address(@arrivals, at) }
+
+spec fn has_address(arrivals: [Routine], at: Int) -> Bool {
+  any arrival in arrivals { arrival.start <= at < arrival.end }
+}
 
 // Whether `arrivals` has just the new rooms in `moves`.
 spec fn lists(arrivals: [Routine], moves: Moves) -> Bool {
@@ -91,6 +99,14 @@ pub fn Layout.name_at(self, view: View, address: Int) -> Str? {
   if arrival.start <= address { arrival.name[..] } else { none }
 }
 
+// Whether an address is in the room of a routine that the patch adds or moves. It takes the same
+// work however large the patch is.
+pub fn Layout.is_in_new_room(self, address: Int) -> Bool {
+  claim result == any name: Text { @is_in(:patched, name, address) and not @stays(name) }
+
+  @arriving.has(address)
+}
+
 // Puts a routine in both views. Its name and addresses have to be free.
 pub fn Layout.add(edit self, name: Str, start: Size, end: Size) {
   require start < end and not @has_moves()
@@ -112,8 +128,8 @@ pub fn Layout.add(edit self, name: Str, start: Size, end: Size) {
   @base.add(name, start, end)
 }
 
-// Makes the moves in the patched view, unless two routines would then overlap. It takes no memory
-// for the size of a room.
+// Makes the moves in the patched view, unless two routines would then overlap. A refusal takes no
+// memory for the size of a room.
 pub fn Layout.propose(edit self, take moves: Moves) fails Overlap {
   require not @has_moves()
   proved require every name, room in moves {
@@ -145,6 +161,12 @@ pub fn Layout.propose(edit self, take moves: Moves) fails Overlap {
     if staying_in(@base, moves, arrival.start, arrival.end) is some(other) {
       fail Overlap { routine: arrival.name, other }
     }
+  }
+
+  for position, arrival in arrivals {
+    invariant every at: Int { @arriving.has(at) == has_address(arrivals[..position], at) }
+
+    @arriving.add(arrival.start, arrival.end)
   }
 
   @arrivals = arrivals
@@ -247,4 +269,5 @@ pub fn Layout.keep_only(edit self, view: View) {
 
   @moves = Map()
   @arrivals = []
+  @arriving.clear()
 }

@@ -519,13 +519,6 @@ inline fn Memory.frame(self, view: View, address: Int) -> read Frame? {
   }
 }
 
-// Whether a view has a code page at an address.
-pub fn Memory.is_code(self, view: View, address: Int) -> Bool {
-  claim result == (@byte(view, address) is not none and not @is_data(address))
-
-  @frame(view, address) is not none and @pages[address / page_size] is not :data(_)
-}
-
 pub type Access = reading | writing
 
 spec fn Memory.allows(self, view: View, access: Access, address: Int) -> Bool {

@@ -123,14 +123,7 @@ inline fn Machine.is_safe(self, address: Int) -> Bool {
   claim result == @is_safe_at(address)
 
   if @layout.base.at(address) is some(id) { return not @changed.has(id) }
-  @marks.has(address) and not @has_patched_routine_at(address)
-}
-
-// Firmware is seldom on a code page, so the page table usually saves a search of the whole patch.
-fn Machine.has_patched_routine_at(self, address: Int) -> Bool {
-  claim result == any name: Text { @is_in(:patched, name, address) }
-
-  @memory.is_code(:patched, address) and @layout.name_at(:patched, address) is not none
+  @marks.has(address) and not @layout.is_in_new_room(address)
 }
 
 // How many tasks have yet to switch. Unlike `holdouts`, it takes constant time.
