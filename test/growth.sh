@@ -12,7 +12,7 @@ heap_of() {
   esac
 }
 
-# Visiting every page may take no more than visiting just the first.
+# Visiting every page may take no more than visiting just one.
 for kept in nothing one few many; do
   for exit in removed removed_one_by_one moved_away merged rolled_back; do
     first=$(heap_of "churn(:$kept, :$exit, 1)")

@@ -44,8 +44,9 @@ fn Machine.visit(edit self, address: Int, exit: Exit) {
   }
 }
 
-// Has helpers visit `rounds` pages in turn. A few visits to the first page come before that, so
-// that the tables whose size depends on the routines' ids have settled.
+// Has helpers visit `rounds` pages in turn, from the last one down, since an update briefly takes
+// the most for that one. A few visits to it come first, so that the tables whose size depends on
+// the routines' ids have settled.
 fn churn(kept: Kept, exit: Exit, rounds: Int) {
   var machine = Machine.new((pages + 1) * page_size)
   machine.load("last", (pages + 1) * page_size - 1, [1])
@@ -54,8 +55,8 @@ fn churn(kept: Kept, exit: Exit, rounds: Int) {
   }
 
   before = machine.pages_in_use()
-  for _ in 0..4 { machine.visit(kept.count, exit) }
-  for page in 0..rounds { machine.visit(page * page_size + kept.count, exit) }
+  for _ in 0..4 { machine.visit((pages - 1) * page_size + kept.count, exit) }
+  for page in reverse pages - rounds..pages { machine.visit(page * page_size + kept.count, exit) }
   expect machine.pages_in_use() == before
 }
 
