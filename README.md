@@ -169,7 +169,7 @@ The rules that say "only" or "no other call" cover each public method of `Machin
 - Checkpoints, reads, writes, `inspect` and `mark_firmware` are proved never to panic. For the other calls that's only tested, and the rules above hold whenever the call doesn't panic. Running out of memory isn't covered.
 
 ## What's only tested
-- **That a switch takes constant time.** test/constant_time.sh counts the work of an update's first checkpoint, of its first and last switches and those between, and of held and settled checkpoints. It fails if any does more on a machine with 40 times the tasks, routines and pages, for a patch in place or one that adds, moves and removes, with or without marked frames. A marked frame has to cost just the same under a small patch and a large one, in each of eight kinds of place, and under a million new routines when it's on a code page. The script also fails if a frame costs more in a deeper stack, or over twice as much on a page of 4,096 routines as on one of 64.
+- **That a switch takes constant time.** test/constant_time.sh counts the work of an update's first checkpoint, of its first and last switches and those between, and of held and settled checkpoints. It fails if any does more on a machine with 40 times the tasks, routines and pages, for a patch in place or one that adds, moves and removes, with or without marked frames. test/frames.sh checks that a marked frame costs just the same under a small patch as under a large one, in each of eight kinds of place, and with up to a million new routines for one on a code page. It also fails if a frame costs more in a deeper stack, or over twice as much on a page of 4,096 routines as on one of 64.
 - **That freed pages are really given back.** tests/finishing.tests measures what a machine holds, apart from spare capacity, and test/freeing.sh watches a process's peak memory through 80 updates of 8 MB.
 - **That a machine doesn't keep growing.** tests/finishing.tests measures it through 100,000 rounds of adding and removing a routine. test/growth.sh counts the heap, spare capacity included, as helpers come and go on pages that keep other routines. It also watches a process's peak as each of 4,096 pages is filled and emptied, and as one helper visits 900,000 empty pages.
 - **That a refused `load`, `map_data` or `begin_entries` takes no memory for the size that it asked for.** tests/refusals.tests draws huge ranges, under a limit on memory.

@@ -1,4 +1,5 @@
-// The checkpoints of one update, on a machine of any size. test/constant_time.sh counts their work.
+// The checkpoints of one update, on a machine of any size. test/constant_time.sh and test/frames.sh
+// count their work.
 import livepatch { Change, Entry, Machine, Outcome, Stage, TaskId, page_size }
 import ./plant { add, move }
 
