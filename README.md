@@ -64,7 +64,7 @@ fn main() {
 }
 ```
 
-**A view's name only holds until the update is finished.** `finish` renames the tasks' view to `:base`, and the next update gives `:patched` to other code. So don't look a routine up for a task by passing its `view` to `room_of` or `routine_at`: another thread may do both of those in between. `room_seen_by` and `routine_seen_by` take one step, and their answers hold until that task switches or exits, or a routine is loaded.
+**A view's name only holds until the update is finished.** `finish` renames the tasks' view to `:base`, and the next update gives `:patched` to other code. So don't look a routine up for a task by passing its `view` to `room_of` or `routine_at`: another thread may finish the update and begin the next in between. `room_seen_by` and `routine_seen_by` take one step, and their answers hold until that task switches or exits, or a routine is loaded.
 
 A view maps a code page exactly when one of its routines' rooms touches it, and has zeros there outside every room. So an address can fault in just one view.
 
@@ -192,6 +192,6 @@ A switch sets one field and lowers one count. The check before it looks up each 
 | One that switches, with 16 of its 17 frames in the last of 8 marks | 220 ns | 180 ns |
 | `read_u32` | 3 ns | 3 ns |
 
-`begin`, `begin_entries` and `finish` take time in proportion to the patched routines and pages, and `holdouts` to the most tasks that there have been at once. Beginning an update also clears up to one bit for each routine in the machine, and sorts the routines that it adds or moves. Until it's finished, finding one of those by its address is a binary search of them all, which `routine_at` and `holdouts` may do. A checkpoint never does. With a million routines, moving them all takes about 1 µs each to begin and 0.7 µs to finish. While it runs, `begin_entries` may copy a page of a moved routine that ends up the same, and it frees that copy before it returns.
+`begin`, `begin_entries` and `finish` take time in proportion to the patched routines and pages, and `holdouts` to the most tasks that there have been at once. Beginning an update also clears up to one bit for each routine in the machine, and sorts the routines that it adds or moves. Until it's finished, finding one of those by its address is a binary search of them all, which `routine_at`, `routine_seen_by` and `holdouts` may do. A checkpoint never does. With a million routines, moving them all takes about 1 µs each to begin and 0.7 µs to finish. While it runs, `begin_entries` may copy a page of a moved routine that ends up the same, and it frees that copy before it returns.
 
 The page table takes 24 bytes for each page, mapped or not, which is 24 MB for a machine of 4 GB. The index of routines takes as much again for each page up to the last one that has had code, and is extended by the `load` or the `finish` that first needs it. It never shrinks, but the machine's size limits it. Each page's list in it grows and shrinks with the routines that are there. The tables of routines keep room for the most that there have been at once. During an update, the table of new rooms takes about 512 bytes for each page that they partly cover, and about 2 KB for each 64 pages that they touch. `finish` frees all of it but 24 bytes for each 64 pages, up to the last that has had one.
