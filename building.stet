@@ -34,8 +34,8 @@ fn unmap_vacated(steps: [Step], rooms: Layout, edit pages: Memory) {
   claim keeps_base(pages, old pages)
   claim every at: Int {
     pages.byte(:patched, at)
-      == if (any step in steps { is_near(step.vacated(), at) })
-          and not any name: Text { rooms.stays(name) and rooms.is_near(:base, name, at) } {
+      == if (any step in steps { step.vacated() is some(room) and room.touches_page_of(at) })
+          and not any name: Text { rooms.stays(name) and rooms.touches_page_of(:base, name, at) } {
             none
           } else {
             (old pages).byte(:patched, at)
@@ -50,7 +50,9 @@ fn unmap_vacated(steps: [Step], rooms: Layout, edit pages: Memory) {
         == if at >= 0
             and vacated.has(at / page_size)
             and not _rest.has(at / page_size)
-            and not any name: Text { rooms.stays(name) and rooms.is_near(:base, name, at) } {
+            and not any name: Text {
+              rooms.stays(name) and rooms.touches_page_of(:base, name, at)
+            } {
               none
             } else {
               (old pages).byte(:patched, at)
@@ -67,15 +69,15 @@ fn vacated_pages(steps: [Step]) -> Set<Int> {
   }
 
   claim every page: Int {
-    result.has(page) == any step in steps { is_near(step.vacated(), page * page_size) }
+    result.has(page) == any step in steps {
+      step.vacated() is some(room) and room.touches_page_of(page * page_size)
+    }
   }
 
   var touched = Set<Int>()
   for step in steps {
     if step.vacated() is some(room) {
-      for page in room.address / page_size..(room.address + room.size).ceil_div(page_size) {
-        touched.add(page)
-      }
+      for page in room.first_page()..room.end_page() { touched.add(page) }
     }
   }
 
@@ -88,7 +90,7 @@ fn erase_vacated(steps: [Step], edit pages: Memory) {
   claim every at: Int {
     pages.byte(:patched, at)
       == if (old pages).byte(:patched, at) is not none
-          and any step in steps { is_inside(step.vacated(), at) } {
+          and any step in steps { step.vacated() is some(room) and room.has(at) } {
             0
           } else {
             (old pages).byte(:patched, at)

@@ -5,6 +5,7 @@
 
 import bitset { BitSet }
 import ./memory { page_size }
+import ./rooms { ValidRoom }
 
 const region_pages = 64
 
@@ -30,18 +31,17 @@ pub fn Footprint.has(self, address: Int) -> Bool {
     and (cover.is_whole or cover.offsets.has(address % page_size))
 }
 
-// Adds the addresses from `start` up to `end`.
-pub fn Footprint.add(edit self, start: Size, end: Size) {
-  require start < end
-  claim every at: Int { @has(at) == ((old self).has(at) or start <= at < end) }
+// Adds a room's addresses.
+pub fn Footprint.add(edit self, room: ValidRoom) {
+  claim every at: Int { @has(at) == ((old self).has(at) or room.has(at)) }
 
-  for page in start / page_size..end.ceil_div(page_size) {
+  for page in room.first_page()..room.end_page() {
     invariant every at: Int {
-      @has(at) == ((old self).has(at) or start <= at < min(end, page * page_size))
+      @has(at) == ((old self).has(at) or (room.has(at) and at < page * page_size))
     }
 
     first = page * page_size
-    @add_on_page(page, max(start - first, 0), min(end - first, page_size))
+    @add_on_page(page, max(room.address - first, 0), min(room.end() - first, page_size))
   }
 }
 

@@ -1,3 +1,5 @@
+import ./rooms { Room }
+
 // Multiples of half a page around the end of the first region, give or take a byte or a word of
 // bits.
 type Half = Int where -4 <= it <= 4
@@ -16,7 +18,7 @@ test "a footprint agrees with a list of ranges" (steps: List<(Bound, Bound)?>) {
   for step in steps {
     if step is some((a, b)) {
       (start, end) = (min(a.address(), b.address()), max(a.address(), b.address()) + 1)
-      footprint.add(start, end)
+      footprint.add(Room { address: start, size: end - start })
       plain.push((start, end))
     } else {
       footprint.clear()
@@ -36,7 +38,7 @@ test "a footprint agrees with a list of ranges" (steps: List<(Bound, Bound)?>) {
 
 test "it has no address below 0, or past its table" {
   var footprint = Footprint.new()
-  footprint.add(0, page_size)
+  footprint.add(Room { address: 0, size: page_size })
   expect footprint.has(0) and footprint.has(page_size - 1)
   expect not footprint.has(each(Int.min_value(), -1, page_size, Int.max_value()))
 }

@@ -4,8 +4,9 @@
 // in a larger program, and one that's rolled back never touches the base's table.
 
 import ./footprint { Footprint }
-import ./memory { View, page_size, touches_page_of }
-import ./routines { Room, Routine, Routines }
+import ./memory { View, page_size }
+import ./rooms { Room, ValidRoom, are_apart }
+import ./routines { Routine, Routines }
 
 // The new room of each routine that's added or moved, and none for each one that's removed.
 pub type Moves = Map<Text, Room?>
@@ -24,21 +25,17 @@ pub type Layout {
   claim every name, room in @moves { room != @base.room(name) }
   claim lists(@arrivals, @moves)
   claim every i in 0..@arrivals.size {
-    every j in 0..i { @arrivals[j].end <= @arrivals[i].start }
+    every j in 0..i { @arrivals[j].room.is_before(@arrivals[i].room) }
   }
 
   claim is_disjoint(@base, @moves)
-  claim every at: Int { @arriving.has(at) == has_address(@arrivals, at) }
-
-spec fn has_address(arrivals: [Routine], at: Int) -> Bool {
-  any arrival in arrivals { arrival.start <= at < arrival.end }
-}
+  claim every at: Int {
+    @arriving.has(at) == any arrival in @arrivals { arrival.room.has(at) }
+  }
 
 // Whether `arrivals` has just the new rooms in `moves`.
 spec fn lists(arrivals: [Routine], moves: Moves) -> Bool {
-  (every arrival in arrivals {
-    arrival.start < arrival.end and moves.get(arrival.name) == some(some(arrival.room()))
-  })
+  (every arrival in arrivals { moves.get(arrival.name) == some(some(arrival.room)) })
     and every name, room in moves {
       room is none or any arrival in arrivals { arrival.name == name }
     }
@@ -53,10 +50,6 @@ pub spec fn is_disjoint(base: Routines, moves: Moves) -> Bool {
   every one: Text, other: Text {
     one == other or are_apart(room_after(base, moves, one), room_after(base, moves, other))
   }
-}
-
-pub spec fn are_apart(one: Room?, other: Room?) -> Bool {
-  if one is some(a) and other is some(b) { a.is_clear_of(b.address, b.address + b.size) }
 }
 
 pub fn Layout.new() -> Layout {
@@ -76,10 +69,9 @@ pub spec fn Layout.is_in(self, view: View, name: Str, address: Int) -> Bool {
   @room(view, name) is some(room) and room.has(address)
 }
 
-// Whether an address is on a page that a routine's room touches in a view.
-pub spec fn Layout.is_near(self, view: View, name: Str, address: Int) -> Bool {
-  @room(view, name) is some(room)
-    and touches_page_of(room.address, room.address + room.size, address)
+// Whether the room that a routine has in a view touches the page that an address is on.
+pub spec fn Layout.touches_page_of(self, view: View, name: Str, address: Int) -> Bool {
+  @room(view, name) is some(room) and room.touches_page_of(address)
 }
 
 // Returns the name of the routine that has this address in a view.
@@ -95,8 +87,8 @@ pub fn Layout.name_at(self, view: View, address: Int) -> Str? {
   }
 
   if view is :base { return none }
-  arrival = try @arrivals.get(@arrivals.partition_point(each => each.end <= address))
-  if arrival.start <= address { arrival.name[..] } else { none }
+  arrival = try @arrivals.get(@arrivals.partition_point(each => each.room.address <= address) - 1)
+  if address < arrival.room.end() { arrival.name[..] } else { none }
 }
 
 // Whether an address is in the room of a routine that the patch adds or moves. It takes the same
@@ -108,24 +100,16 @@ pub fn Layout.is_in_new_room(self, address: Int) -> Bool {
 }
 
 // Puts a routine in both views. Its name and addresses have to be free.
-pub fn Layout.add(edit self, name: Str, start: Size, end: Size) {
-  require start < end and not @has_moves()
+pub fn Layout.add(edit self, name: Str, room: ValidRoom) {
+  require not @has_moves()
   proved require @room(:base, name) is none
-  proved require every other: Text {
-    if @room(:base, other) is some(room) { room.is_clear_of(start, end) }
-  }
-
+  proved require every other: Text { are_apart(@room(:base, other), room) }
   claim not @has_moves()
   claim every view: View, other: Text {
-    @room(view, other)
-      == if other == name {
-        Room { address: start, size: end - start }
-      } else {
-        (old self).room(view, other)
-      }
+    @room(view, other) == if other == name { room } else { (old self).room(view, other) }
   }
 
-  @base.add(name, start, end)
+  @base.add(name, room)
 }
 
 // Makes the moves in the patched view, unless two routines would then overlap. A refusal takes no
@@ -147,26 +131,26 @@ pub fn Layout.propose(edit self, take moves: Moves) fails Overlap {
   arrivals = in_order(moves)
   for i, arrival in arrivals {
     invariant every j in 0..i {
-      every k in 0..j { arrivals[k].end <= arrivals[j].start }
+      every k in 0..j { arrivals[k].room.is_before(arrivals[j].room) }
     }
 
-    invariant every j in 0..i {
-      is_clear_of_staying(@base, moves, arrivals[j].start, arrivals[j].end)
-    }
+    invariant every j in 0..i { is_apart_from_staying(@base, moves, arrivals[j].room) }
 
-    if i > 0 and arrival.start < arrivals[i - 1].end {
+    if i > 0 and arrival.room.address < arrivals[i - 1].room.end() {
       fail Overlap { routine: arrival.name, other: arrivals[i - 1].name }
     }
 
-    if staying_in(@base, moves, arrival.start, arrival.end) is some(other) {
+    if staying_in(@base, moves, arrival.room) is some(other) {
       fail Overlap { routine: arrival.name, other }
     }
   }
 
   for position, arrival in arrivals {
-    invariant every at: Int { @arriving.has(at) == has_address(arrivals[..position], at) }
+    invariant every at: Int {
+      @arriving.has(at) == any arrival in arrivals[..position] { arrival.room.has(at) }
+    }
 
-    @arriving.add(arrival.start, arrival.end)
+    @arriving.add(arrival.room)
   }
 
   @arrivals = arrivals
@@ -181,7 +165,7 @@ fn in_order(moves: Moves) -> List<Routine> {
   claim lists(result, moves)
   claim every i in 0..result.size {
     every j in 0..i {
-      result[j].start <= result[i].start and result[j].name != result[i].name
+      result[j].room.address <= result[i].room.address and result[j].name != result[i].name
     }
   }
 
@@ -192,40 +176,36 @@ fn in_order(moves: Moves) -> List<Routine> {
       every j in 0..i { arrivals[j].name != arrivals[i].name }
     }
 
-    if room is some(new) {
-      arrivals.push(Routine { name, start: new.address, end: new.address + new.size })
-    }
+    if room is some(new) { arrivals.push(Routine { name, room: new }) }
   }
 
-  arrivals.sort_by(arrival => arrival.start)
+  arrivals.sort_by(arrival => arrival.room.address)
   arrivals
 }
 
-// Returns a routine that has any of the addresses from `start` up to `end`, and isn't in `moves`.
-fn staying_in(base: Routines, moves: Moves, start: Size, end: Size) -> Str? {
-  require start < end
+// Returns a routine that has any of a room's addresses, and isn't in `moves`.
+fn staying_in(base: Routines, moves: Moves, room: ValidRoom) -> Str? {
   claim if result is some(name) {
-    not moves.has(name) and base.room(name) is some(room) and not room.is_clear_of(start, end)
+    not moves.has(name) and not are_apart(base.room(name), room)
   } else {
-    is_clear_of_staying(base, moves, start, end)
+    is_apart_from_staying(base, moves, room)
   }
 
-  var from = start
-  while from < end {
-    invariant from == start or is_clear_of_staying(base, moves, start, from)
+  var from: Size = room.address
+  while from < room.end() {
+    invariant from == room.address
+      or is_apart_from_staying(base, moves, Room { ..room, size: from - room.address })
 
-    routine = base.get(try base.overlapping(from, end))
+    routine = base.get(try base.overlapping(Room { address: from, size: room.end() - from }))
     if not moves.has(routine.name) { return routine.name[..] }
-    from = routine.end
+    from = routine.room.end()
   }
 
   none
 }
 
-spec fn is_clear_of_staying(base: Routines, moves: Moves, start: Int, end: Int) -> Bool {
-  every name: Text {
-    if not moves.has(name) and base.room(name) is some(room) { room.is_clear_of(start, end) }
-  }
+spec fn is_apart_from_staying(base: Routines, moves: Moves, room: Room) -> Bool {
+  every name: Text { moves.has(name) or are_apart(base.room(name), room) }
 }
 
 // Whether a routine is in the same room in both views, or else in neither.
@@ -233,9 +213,11 @@ pub spec fn Layout.stays(self, name: Str) -> Bool { @room(:base, name) == @room(
 
 // Whether a page has a routine that's in the same room in both views.
 pub fn Layout.stays_on(self, page: Size) -> Bool {
-  claim result == any name: Text { @stays(name) and @is_near(:base, name, page * page_size) }
+  claim result == any name: Text {
+    @stays(name) and @touches_page_of(:base, name, page * page_size)
+  }
 
-  staying_in(@base, @moves, page * page_size, (page + 1) * page_size) is not none
+  staying_in(@base, @moves, Room { address: page * page_size, size: page_size }) is not none
 }
 
 // Gives both views the layout that `view` has.
@@ -263,7 +245,7 @@ pub fn Layout.keep_only(edit self, view: View) {
           }
       }
 
-      @base.add(arrival.name, arrival.start, arrival.end)
+      @base.add(arrival.name, arrival.room)
     }
   }
 

@@ -1,7 +1,7 @@
 // Three routines of 10 bytes, end to end from address 0.
 fn three() -> Layout {
   var layout = Layout.new()
-  for n, name in ["a", "b", "c"] { layout.add(name, 10 * n, 10 * n + 10) }
+  for n, name in ["a", "b", "c"] { layout.add(name, Room { address: 10 * n, size: 10 }) }
   layout
 }
 

@@ -6,11 +6,11 @@ part patch, building, update, terms
 part proofs/patch, proofs/building, proofs/update
 
 import bitset { BitSet }
-import ./layout { Layout, Moves, Overlap, are_apart, room_after }
+import ./layout { Layout, Moves, Overlap, room_after }
 import ./marks { Marks }
-import ./memory { Access, Memory, touches_page_of }
+import ./memory { Access, Memory }
+import ./rooms { are_apart }
 import ./roster { Blocker, Roster, Side }
-import ./routines
 
 pub const page_size = memory.page_size
 
@@ -18,7 +18,7 @@ pub type View = memory.View
 pub type Fault = memory.Fault
 pub type MapError = memory.MapError
 pub type MarkError = marks.MarkError
-pub type Room = routines.Room
+pub type Room = rooms.Room
 pub type TaskId = roster.TaskId
 pub type NoSuchTask = roster.NoSuchTask
 
@@ -218,31 +218,25 @@ pub fn Machine.map_data(edit self, address: Int, size: Int) fails MapError {
 pub fn Machine.load(edit self, name: Str, address: Int, code: [u8], spare: Size = 0)
     fails LoadError | MapError {
   spec was = old self
-  spec end = address + code.size + spare
+  spec asked = Room { address, size: code.size + spare }
+  spec end = address + asked.size
 
   claim succeeds
     == (was.stage is :idle
       and was.memory.has_room(address, code.size + spare)
       and (every at in address..end { not was.is_data(at) })
       and was.room_of(:base, name) is none
-      and every other: Text {
-        if was.room_of(:base, other) is some(room) { room.is_clear_of(address, end) }
-      })
+      and every other: Text { are_apart(was.room_of(:base, other), asked) })
 
   claim if succeeds {
     every view: View, other: Text {
-      @room_of(view, other)
-        == if other == name {
-          Room { address, size: code.size + spare }
-        } else {
-          was.room_of(view, other)
-        }
+      @room_of(view, other) == if other == name { asked } else { was.room_of(view, other) }
     }
   }
 
   claim if succeeds {
     every view: View, at: Int {
-      if address <= at < end {
+      if asked.has(at) {
         @byte(view, at) == (code.get(at - address) else 0)
       } else {
         @byte(view, at) == was.memory.byte_once_mapped(address, end, view, at)
@@ -258,25 +252,24 @@ pub fn Machine.load(edit self, name: Str, address: Int, code: [u8], spare: Size 
   claim if fails { identical(self, old self) }
 
   if @stage is not :idle { fail LoadError.update_in_progress }
-  size = code.size + spare
-  @memory.check_range(address, size)
+  room = Room { address, size: code.size + spare }
+  @memory.check_range(address, room.size)
   if @layout.base.named(name) is not none { fail LoadError.name_taken }
-  if @layout.base.overlapping(address, address + size) is some(id) {
+  if @layout.base.overlapping(room) is some(id) {
     fail LoadError.overlaps(@layout.base.get(id).name)
   }
 
-  @memory.check_no_data(address, size)
+  @memory.check_no_data(address, room.size)
 
-  // Data comes in whole pages, so the rest of the room's pages are clear of it too.
-  spec new = Room { address, size }
+  // Data comes in whole pages, so the rest of the room's pages have none either.
   prove every at: Int {
-    if is_near(new, at) { not @memory.is_data(at) }
+    if room.touches_page_of(at) { not @memory.is_data(at) }
   } by {
-    near_is_not_data(@memory, new, at)
+    touched_page_is_not_data(@memory, room, at)
   }
 
-  @memory.load_code(address, padded(code, size))
-  @layout.add(name, address, address + size)
+  @memory.load_code(address, padded(code, room.size))
+  @layout.add(name, room)
 }
 
 fn padded(code: [u8], size: Size) -> List<u8> {

@@ -214,7 +214,7 @@ fn Machine.step_for(self, request: Request) -> Step fails PatchError | Placement
   Request { name, action, code } = request
   proof room_holds_code(@memory, @layout, :base, name)
   id = @layout.base.named(name)
-  from = id.map(known => @layout.base.get(known).room())
+  from = id.map(known => @layout.base.get(known).room)
   if action is :add(_) and id is not none { fail PlacementError.name_taken(name) }
   if action is not :add(_) and id is none { fail PatchError.no_such_routine(name) }
   if action is :add(room) | :move(room) { @check_room(name, room) }

@@ -1,25 +1,12 @@
 // The symbol table: which routine each code address belongs to.
 
 import ./memory { page_size }
+import ./rooms { Room, ValidRoom, are_apart }
 
-// A routine has the addresses from `start` up to, but not including, `end`.
-pub data Routine { name: Text, start: Size, end: Size }
+pub data Routine { name: Text, room: ValidRoom }
 
-// Where a routine is, and how many bytes it has room for, counting the spare ones.
-pub data Room { address: Int, size: Int }
-
-pub fn Routine.room(self) -> Room { Room { address: @start, size: @end - @start } }
-
-// Whether a room has at least a byte, and no negative address.
-pub spec fn Room.is_valid(self) -> Bool { 0 <= @address < @address + @size }
-
-pub spec fn Room.has(self, at: Int) -> Bool { @address <= at < @address + @size }
-
-pub spec fn Room.is_clear_of(self, start: Int, end: Int) -> Bool {
-  @address + @size <= start or end <= @address
-}
-
-// A copy of a routine's bounds, so that a search stays inside one short list.
+// An entry in a page's index. It has a routine's bounds worked out, so that a checkpoint's search
+// stays inside one short list and has nothing to add up.
 data Span { start: Size, end: Size, id: Size }
 
 // A routine's id is its position in `all`. Once it's removed, a later one takes that position.
@@ -32,7 +19,9 @@ pub type Routines {
   by_page: List<List<Span>> = [],
 }
   claim every slot in @all {
-    if slot is some(routine) { routine.start < routine.end <= @by_page.size * page_size }
+    if slot is some(routine) {
+      routine.room.address + routine.room.size <= @by_page.size * page_size
+    }
   }
 
   claim every name, id in @by_name {
@@ -47,7 +36,7 @@ pub type Routines {
   // No two routines share an address.
   claim every i, a in @all {
     every j, b in @all {
-      if i != j and a is some(one) and b is some(other) { one.is_clear_of(other.start, other.end) }
+      if i != j and a is some(one) and b is some(other) { one.room.is_apart_from(other.room) }
     }
   }
 
@@ -61,26 +50,18 @@ spec fn is_index_of(spans: [Span], page: Int, all: [Routine?]) -> Bool {
   (every span in spans {
     span.id < all.size
       and all[span.id] is some(routine)
-      and span.start == routine.start
-      and span.end == routine.end
-      and routine.touches(page)
+      and span.start == routine.room.address
+      and span.end == routine.room.address + routine.room.size
+      and routine.room.touches_page_of(page * page_size)
   })
     and (every i in 0..spans.size {
       every j in 0..i { spans[j].end <= spans[i].start }
     })
     and every id, slot in all {
-      if slot is some(routine) and routine.touches(page) {
+      if slot is some(routine) and routine.room.touches_page_of(page * page_size) {
         any span in spans { span.id == id }
       }
     }
-}
-
-spec fn Routine.has(self, address: Int) -> Bool { @start <= address < @end }
-
-spec fn Routine.is_clear_of(self, start: Int, end: Int) -> Bool { @end <= start or end <= @start }
-
-spec fn Routine.touches(self, page: Int) -> Bool {
-  not @is_clear_of(page * page_size, (page + 1) * page_size)
 }
 
 pub fn Routines.new() -> Routines {
@@ -106,16 +87,16 @@ pub fn Routines.named(self, name: Str) -> Size? {
   @by_name.get(name)
 }
 
-pub fn Routines.room(self, name: Str) -> Room? { @get(try @named(name)).room() }
+pub fn Routines.room(self, name: Str) -> Room? { @get(try @named(name)).room }
 
 // Returns the id of the routine that has this address.
 pub fn Routines.at(self, address: Int) -> Size? {
   claim if result is some(id) {
-    id < @all.size and @all[id] is some(routine) and routine.has(address)
+    id < @all.size and @all[id] is some(routine) and routine.room.has(address)
   }
 
   claim every id, slot in @all {
-    if slot is some(routine) and routine.has(address) { result == id }
+    if slot is some(routine) and routine.room.has(address) { result == id }
   }
 
   if address < 0 { return none }
@@ -124,28 +105,29 @@ pub fn Routines.at(self, address: Int) -> Size? {
   if span.start <= address { span.id } else { none }
 }
 
-// Returns the id of the first routine that has any of the addresses from `start` up to `end`.
-pub fn Routines.overlapping(self, start: Size, end: Size) -> Size? {
-  require start < end
+// Returns the id of the first routine that has any of a room's addresses.
+pub fn Routines.overlapping(self, room: ValidRoom) -> Size? {
   claim if result is some(id) {
-    id < @all.size and @all[id] is some(routine) and not routine.is_clear_of(start, end)
+    id < @all.size and @all[id] is some(routine) and not routine.room.is_apart_from(room)
   }
 
   claim every slot in @all {
-    if slot is some(routine) and not routine.is_clear_of(start, end) {
-      result is some(id) and @all[id] is some(first) and first.start <= routine.start
+    if slot is some(routine) and not routine.room.is_apart_from(room) {
+      result is some(id) and @all[id] is some(first) and first.room.address <= routine.room.address
     }
   }
 
-  for page in start / page_size..min(end.ceil_div(page_size), @by_page.size) {
+  for page in room.first_page()..min(room.end_page(), @by_page.size) {
     invariant every slot in @all {
       if slot is some(routine) {
-        routine.is_clear_of(start, end) or page * page_size <= max(routine.start, start)
+        routine.room.is_apart_from(room)
+          or page * page_size <= max(routine.room.address, room.address)
       }
     }
 
     spans = @by_page[page]
-    if spans.get(first_ending_after(spans, start)) is some(span) and span.start < end {
+    if spans.get(first_ending_after(spans, room.address)) is some(span)
+        and span.start < room.end() {
       return span.id
     }
   }
@@ -154,14 +136,10 @@ pub fn Routines.overlapping(self, start: Size, end: Size) -> Size? {
 }
 
 // The routine's name and addresses have to be free.
-pub fn Routines.add(edit self, name: Str, start: Size, end: Size) {
-  require start < end
+pub fn Routines.add(edit self, name: Str, room: ValidRoom) {
   proved require @named(name) is none
-  proved require every other: Text {
-    if @room(other) is some(room) { room.is_clear_of(start, end) }
-  }
-
-  claim @room(name) == Room { address: start, size: end - start }
+  proved require every other: Text { are_apart(@room(other), room) }
+  claim @room(name) == room
   claim every other: Text { other == name or @room(other) == (old self).room(other) }
 
   id = @vacant.pop() else {
@@ -169,20 +147,20 @@ pub fn Routines.add(edit self, name: Str, start: Size, end: Size) {
     @all.size - 1
   }
 
-  routine = Routine { name, start, end }
+  routine = Routine { name, room }
+  added = Span { start: room.address, end: room.end(), id }
   spec after = @all.with_item_at(id, routine)
-  end_page = end.ceil_div(page_size)
-  @by_page.grow_to(end_page, [])
+  @by_page.grow_to(room.end_page(), [])
   prove every slot in @all {
-    if slot is some(other) { other.is_clear_of(start, end) }
+    if slot is some(other) { other.room.is_apart_from(room) }
   }
 
   prove every number, spans in @by_page { is_index_of(spans, number, @all) }
   spec before = @by_page
-  for page in start / page_size..end_page {
+  for page in room.first_page()..room.end_page() {
     invariant @by_page.size == before.size
     invariant every number, spans in @by_page {
-      if start / page_size <= number < page {
+      if room.first_page() <= number < page {
         is_index_of(spans, number, after)
       } else {
         spans == before[number]
@@ -190,9 +168,9 @@ pub fn Routines.add(edit self, name: Str, start: Size, end: Size) {
     }
 
     edit spans = @by_page[page]
-    position = first_ending_after(spans, start)
-    proof inserting_keeps_index(spans, page, @all, id, routine, position)
-    spans.insert(position, Span { start, end, id })
+    position = first_ending_after(spans, room.address)
+    proof inserting_keeps_index(spans, page, @all, added, routine, position)
+    spans.insert(position, added)
   }
 
   @by_name[name] = id
@@ -203,26 +181,24 @@ proof fn inserting_keeps_index(
   spans: [Span],
   page: Int,
   all: [Routine?],
-  id: Size,
+  added: Span,
   new: Routine,
   position: Int,
 ) {
-  require is_index_of(spans, page, all) and id < all.size and all[id] is none
-  require new.start < new.end and new.touches(page)
+  require is_index_of(spans, page, all) and added.id < all.size and all[added.id] is none
+  require new.room.touches_page_of(page * page_size)
   require every slot in all {
-    if slot is some(other) {
-      other.start < other.end and other.is_clear_of(new.start, new.end)
-    }
+    if slot is some(other) { other.room.is_apart_from(new.room) }
   }
 
   require 0 <= position <= spans.size
-  require every i, span in spans { (span.end <= new.start) == (i < position) }
+  require every i, span in spans { (span.end <= new.room.address) == (i < position) }
 
-  spec added = Span { start: new.start, end: new.end, id }
+  require added.start == new.room.address and added.end == new.room.address + new.room.size
   claim is_index_of(
     spans[..position] + [added] + spans[position..],
     page,
-    all.with_item_at(id, new),
+    all.with_item_at(added.id, new),
   )
 }
 
@@ -232,10 +208,10 @@ pub fn Routines.remove(edit self, name: Str) {
   claim every other: Text { other == name or @room(other) == (old self).room(other) }
 
   id = @by_name.swap_remove(name) else return
-  Routine { start, end, .. } = @all[id].take() else panic("each name has a routine")
-  for page in start / page_size..end.ceil_div(page_size) {
+  Routine { room, .. } = @all[id].take() else panic("each name has a routine")
+  for page in room.first_page()..room.end_page() {
     edit spans = @by_page[page]
-    _ = spans.remove(first_ending_after(spans, start))
+    _ = spans.remove(first_ending_after(spans, room.address))
 
     // Otherwise each page would keep room for the most routines that it ever had. A list grows by
     // doubling, so shrinking it at each power of two, and at 0, undoes just that.

@@ -1,8 +1,8 @@
 fn sample() -> Routines {
   var routines = Routines {}
-  routines.add("long", 110, 3 * page_size)
-  routines.add("first", 0, 10)
-  routines.add("short", 100, 110)
+  routines.add("long", Room { address: 110, size: 3 * page_size - 110 })
+  routines.add("first", Room { address: 0, size: 10 })
+  routines.add("short", Room { address: 100, size: 10 })
   routines
 }
 
@@ -41,33 +41,37 @@ test "a removed routine's name, id and addresses can be used again" {
   routines.remove("long")
   expect routines.named("long") is none and routines.at(each(110, page_size)) is none
   expect routines.named("short") == 2 and routines.at(109) == 2
-  routines.add("long", 110, 120)
+  routines.add("long", Room { address: 110, size: 10 })
   expect routines.at(119) == 0 and routines.at(120) is none and routines.all.size == 3
 }
 
+// The plain search keeps each routine's bounds, so that it shares no code with Room.
+data PlainRoutine { routine: Routine, start: Int, end: Int }
+
 // A range that's in use is skipped, or else it evicts the first routine that it overlaps.
 test "lookups agree with a search of every routine" (ranges: List<(Bound, Bound, Bool)>) {
-  var routines = Routines {}, plain = List<Routine>()
+  var routines = Routines {}, plain = List<PlainRoutine>()
   for number, (a, b, evicts) in ranges {
     start = min(a.address(), b.address())
     end = max(a.address(), b.address()) + 1
     first = plain.filter(other => other.start < end and start < other.end).min_by(r => r.start)
-    expect routines.overlapping(start, end).map(id => routines.get(id)) == first
-    if first is some(routine) {
+    room = Room { address: start, size: end - start }
+    expect routines.overlapping(room).map(id => routines.get(id)) == first?.routine
+    if first?.routine is some(routine) {
       if evicts {
         routines.remove(routine.name)
-        plain.retain(other => other != routine)
+        plain.retain(other => other.routine != routine)
       }
     } else {
-      routines.add("r{number}", start, end)
-      plain.push(Routine { name: "r{number}", start, end })
+      routines.add("r{number}", room)
+      plain.push(PlainRoutine { routine: Routine { name: "r{number}", room }, start, end })
     }
   }
 
   for quarter in 0..=13 {
     for address in quarter * 1024 - 2..=quarter * 1024 + 2 {
       found = routines.at(address).map(id => routines.get(id))
-      expect found == plain.first_where(r => r.start <= address < r.end)
+      expect found == plain.first_where(r => r.start <= address < r.end)?.routine
     }
   }
 }

@@ -50,11 +50,13 @@ pub spec fn Machine.is_in(self, view: View, name: Str, address: Int) -> Bool {
 // Every room is on code pages, so no task can write to it.
 spec fn maps_its_routines(pages: Memory, rooms: Layout, view: View) -> Bool {
   (every name: Text, at: Int {
-    if rooms.is_near(view, name, at) { pages.byte(view, at) is not none and not pages.is_data(at) }
+    if rooms.touches_page_of(view, name, at) {
+      pages.byte(view, at) is not none and not pages.is_data(at)
+    }
   })
     and (every at: Int {
       if pages.byte(view, at) is not none and not pages.is_data(at) {
-        any name: Text { rooms.is_near(view, name, at) }
+        any name: Text { rooms.touches_page_of(view, name, at) }
       }
     })
     and every at: Int {

@@ -21,25 +21,19 @@ spec fn lead_to(steps: [Step], rooms: Layout) -> Bool {
     }
 }
 
-spec fn is_near(room: Room?, at: Int) -> Bool {
-  room is some(r) and touches_page_of(r.address, r.address + r.size, at)
-}
-
-spec fn is_inside(room: Room?, at: Int) -> Bool { room is some(r) and r.has(at) }
-
 // Whether the patched view has the routines that stay where they are, and nothing else.
 spec fn has_only_staying(pages: Memory, rooms: Layout) -> Bool {
   (every name: Text, at: Int {
     if rooms.stays(name) and rooms.is_in(:base, name, at) { pages.views_agree(at) }
   })
     and (every name: Text, at: Int {
-      if rooms.stays(name) and rooms.is_near(:base, name, at) {
+      if rooms.stays(name) and rooms.touches_page_of(:base, name, at) {
         pages.byte(:patched, at) is not none
       }
     })
     and (every at: Int {
       if pages.byte(:patched, at) is not none and not pages.is_data(at) {
-        any name: Text { rooms.stays(name) and rooms.is_near(:base, name, at) }
+        any name: Text { rooms.stays(name) and rooms.touches_page_of(:base, name, at) }
       }
     })
     and every at: Int {
@@ -57,13 +51,14 @@ spec fn is_filled(steps: [Step], pages: Memory, before: Memory) -> Bool {
       if step.to is some(room) { pages.holds(:patched, room.address, step.code, room.size) }
     })
     and every at: Int {
-      (any step in steps { is_inside(step.to, at) })
+      (any step in steps { step.to is some(room) and room.has(at) })
         or pages.byte(:patched, at)
-          == if before.byte(:patched, at) is none and any step in steps { is_near(step.to, at) } {
-            0
-          } else {
-            before.byte(:patched, at)
-          }
+          == if before.byte(:patched, at) is none
+              and any step in steps { step.to is some(room) and room.touches_page_of(at) } {
+                0
+              } else {
+                before.byte(:patched, at)
+              }
     }
 }
 
@@ -79,8 +74,8 @@ spec fn has_just_the_code_of(steps: [Step], rooms: Layout, pages: Memory) -> Boo
     }
 }
 
-proof fn near_is_not_data(pages: Memory, room: Room, at: Int) {
-  require can_hold_code(pages, room) and is_near(room, at)
+proof fn touched_page_is_not_data(pages: Memory, room: Room, at: Int) {
+  require can_hold_code(pages, room) and room.touches_page_of(at)
   claim not pages.is_data(at)
 }
 
@@ -93,22 +88,22 @@ proof fn filling_maps_routines(steps: [Step], rooms: Layout, before: Memory, pag
 
   prove every step in steps {
     every at: Int {
-      if is_near(step.to, at) { not before.is_data(at) }
+      if step.to is some(room) and room.touches_page_of(at) { not before.is_data(at) }
     }
   } by {
-    if step.to is some(room) { near_is_not_data(before, room, at) }
+    if step.to is some(room) { touched_page_is_not_data(before, room, at) }
   }
 
   prove every name: Text, at: Int {
-    if rooms.is_near(:patched, name, at) {
+    if rooms.touches_page_of(:patched, name, at) {
       pages.byte(:patched, at) is not none and not pages.is_data(at)
     }
   }
 
   prove every step in steps {
     every at: Int {
-      if is_inside(step.to, at) {
-        rooms.is_in(:patched, step.name, at) and rooms.is_near(:patched, step.name, at)
+      if step.to is some(room) and room.has(at) {
+        rooms.is_in(:patched, step.name, at) and rooms.touches_page_of(:patched, step.name, at)
       }
     }
   }
