@@ -2,7 +2,7 @@
 
 part of livepatch
 
-// Makes the patched view's pages match its layout. Every old room is cleared before any new one is
+// Makes the patched view's pages match its layout. Every old room is erased before any new one is
 // filled, so the order of the steps doesn't matter.
 fn build_view(steps: [Step], rooms: Layout, edit pages: Memory) {
   proved require lead_to(steps, rooms) and has_sound_rooms(steps, pages)

@@ -53,8 +53,8 @@ PlacementError is Shown {
   }
 }
 
-// Prepares the patched view, from new code in place. No task sees it until that task reaches a safe
-// checkpoint. A routine whose bytes stay the same doesn't count as changed, so a patch may list
+// Prepares the patched view, from new code in place. No task sees it until that task reports a
+// clear stack. A routine whose bytes stay the same doesn't count as changed, so a patch may list
 // every routine.
 pub fn Machine.begin(edit self, patch: [Change]) fails PatchError {
   claim succeeds

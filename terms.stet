@@ -93,7 +93,7 @@ pub spec fn Machine.is_firmware(self, address: Int) -> Bool {
   @is_marked(address) and every view: View, name: Text { not @is_in(view, name, address) }
 }
 
-// Whether a frame that's executing at an address lets its task switch.
+// Whether a frame that's executing at an address is clear, and so lets its task switch.
 spec fn Machine.is_clear_at(self, view: View, address: Int) -> Bool {
   @is_in_unchanged_routine(view, address) or @is_firmware(address)
 }
@@ -103,8 +103,7 @@ spec fn has_frame_at(pc: Int, return_addresses: [Int], at: Int) -> Bool {
   at == pc or any address in return_addresses { at == address - 1 }
 }
 
-// Whether every frame of a task's stack is in a routine that's the same in both views, or in
-// firmware.
+// Whether every frame of a task's stack is clear.
 pub spec fn Machine.is_clear(self, task: TaskId, pc: Int, return_addresses: [Int]) -> Bool {
   @view(task) is some(view)
     and @is_clear_at(view, pc)

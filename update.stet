@@ -13,7 +13,8 @@ pub type Outcome =
   | switched  // It has just changed views, so drop any code that was cached or decoded for it.
   | held      // It has to switch, but can't yet.
 
-// Reports a task's call stack, and switches its view if that's due and safe.
+// Reports a task's call stack, and switches its view if that's due and every frame is clear. A
+// frame is clear if it's in a routine that's the same in both views, or in firmware.
 //
 // `pc` is the address of the task's next instruction. `return_addresses` has the return address of
 // each call that it's inside, outermost first. For a frame that was interrupted, and made no call,
@@ -88,8 +89,8 @@ pub fn Machine.checkpoint(edit self, task: TaskId, pc: Int, return_addresses: [I
   if side == @tasks.target { return :settled }
   proof unchanged_in_either_view(self)
   if @outermost_blocker(pc, return_addresses) is some(blocker) {
-    proof blocker_explains(self, blocker, pc, return_addresses)
     @tasks.hold(task, blocker)
+    proof blocker_explains(self, blocker, pc, return_addresses)
     return :held
   }
 
@@ -100,27 +101,32 @@ pub fn Machine.checkpoint(edit self, task: TaskId, pc: Int, return_addresses: [I
 // The outermost frame is the one to report, since it's the last that the task will leave.
 fn Machine.outermost_blocker(self, pc: Int, return_addresses: [Int]) -> Blocker? {
   claim (result is none)
-    == (@is_safe_at(pc) and every address in return_addresses { @is_safe_at(address - 1) })
+    == (@is_clear_at(:base, pc)
+      and every address in return_addresses { @is_clear_at(:base, address - 1) })
   claim if result is some(blocker) { @is_outermost(blocker, pc, return_addresses) }
 
   for address in return_addresses {
     // A return address follows its call, so it's past the end of a routine that ends in one.
+    // Subtracting from the lowest Int would overflow. No routine or mark has an address below 0, so
+    // -1 can stand for them all.
     executing = if address > 0 { address - 1 } else { -1 }
-    if not @is_safe(executing) { return @blocker_at(address, executing) }
+    if not @finds_clear(executing) { return @blocker_at(address, executing) }
   }
 
-  if @is_safe(pc) { none } else { @blocker_at(pc, pc) }
+  if @finds_clear(pc) { none } else { @blocker_at(pc, pc) }
 }
 
 fn Machine.blocker_at(self, address: Int, executing: Int) -> Blocker {
   Blocker { address, executing, is_marked: @marks.has(executing) }
 }
 
-// A frame in no routine means that the stack can't be trusted, so it's only safe if it's marked. A
+// Works out `is_clear_at` from the machine's own tables.
+//
+// A frame in no routine means that the stack can't be trusted, so it's only clear if it's marked. A
 // mark never excuses a routine, even one that the task would only be in after the switch. So the
 // answer is the same for a task in either view.
-inline fn Machine.is_safe(self, address: Int) -> Bool {
-  claim result == @is_safe_at(address)
+inline fn Machine.finds_clear(self, address: Int) -> Bool {
+  claim result == @is_clear_at(:base, address)
 
   if @layout.base.at(address) is some(id) { return not @changed.has(id) }
   @marks.has(address) and not @layout.is_in_new_room(address)
@@ -212,8 +218,8 @@ pub fn Machine.confirm(edit self) fails UpdateError {
   }
 }
 
-// Rejects the patch. The tasks that have switched go back, each at its next safe checkpoint.
-// Repeating it does nothing.
+// Rejects the patch. The tasks that have switched go back, each at its next checkpoint with a
+// clear stack. Repeating it does nothing.
 pub fn Machine.roll_back(edit self) fails UpdateError {
   claim succeeds == (old @stage is :trial | :rolling_back)
   claim if succeeds { @stage is :rolling_back } else { identical(self, old self) }

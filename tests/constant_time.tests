@@ -45,8 +45,8 @@ fn run_until(last: Phase, stage: Stage, kind: Kind, size: Size) {
   for task in exited { machine.exit(task) }
 
   changed = (size - 1) * page_size
-  safe = size / 2 * page_size
-  var returns: List<Int> = [safe + page_size + 1]
+  unchanged = size / 2 * page_size
+  var returns: List<Int> = [unchanged + page_size + 1]
   if kind is :under_firmware {
     machine.mark_firmware(size * page_size, 16)
     machine.mark_firmware(0xffff_fff0, 16)
@@ -56,19 +56,19 @@ fn run_until(last: Phase, stage: Stage, kind: Kind, size: Size) {
   machine.begin_entries(patch)
   if stage is :confirmed { machine.confirm() }
   if stage is :rolling_back {
-    machine.check_in(tasks, safe, returns, :switched)
+    machine.check_in(tasks, unchanged, returns, :switched)
     machine.roll_back()
   }
 
   for phase in Phase.all[..=Int(last)] {
     match phase {
       :prepare => {}
-      :switch_first => machine.check_in(tasks[..1], safe, returns, :switched)
+      :switch_first => machine.check_in(tasks[..1], unchanged, returns, :switched)
       :hold_first => machine.check_in(tasks[1..2], changed, returns, :held)
       :hold_rest => machine.check_in(tasks[2..], changed, returns, :held)
-      :switch_held => machine.check_in(tasks[1..2], safe, returns, :switched)
-      :switch_middle => machine.check_in(tasks[2..size - 1], safe, returns, :switched)
-      :switch_last => machine.check_in(tasks[size - 1..], safe, returns, :switched)
+      :switch_held => machine.check_in(tasks[1..2], unchanged, returns, :switched)
+      :switch_middle => machine.check_in(tasks[2..size - 1], unchanged, returns, :switched)
+      :switch_last => machine.check_in(tasks[size - 1..], unchanged, returns, :switched)
       :settle_all => machine.check_in(tasks, changed, returns, :settled)
     }
   }

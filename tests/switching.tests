@@ -1,7 +1,7 @@
 import livepatch { Change, LoadError, NoSuchTask, PatchError }
 import ./plant { bytes_in, data, main_loop, new_weld, paint, plant, weld }
 
-test "each task sees the old code until its own safe checkpoint" {
+test "each task sees the old code until it reports a clear stack" {
   var machine = plant()
   early = machine.spawn("early")
   late = machine.spawn("late")
