@@ -219,12 +219,11 @@ pub fn Machine.load(edit self, name: Str, address: Int, code: [u8], spare: Size 
     fails LoadError | MapError {
   spec was = old self
   spec asked = Room { address, size: code.size + spare }
-  spec end = address + asked.size
 
   claim succeeds
     == (was.stage is :idle
-      and was.memory.has_room(address, code.size + spare)
-      and (every at in address..end { not was.is_data(at) })
+      and was.memory.has_room(address, asked.size)
+      and (every at in address..address + asked.size { not was.is_data(at) })
       and was.room_of(:base, name) is none
       and every other: Text { are_apart(was.room_of(:base, other), asked) })
 
@@ -239,7 +238,7 @@ pub fn Machine.load(edit self, name: Str, address: Int, code: [u8], spare: Size 
       if asked.has(at) {
         @byte(view, at) == (code.get(at - address) else 0)
       } else {
-        @byte(view, at) == was.memory.byte_once_mapped(address, end, view, at)
+        @byte(view, at) == was.memory.byte_once_mapped(address, address + asked.size, view, at)
       }
     }
   }
@@ -268,20 +267,8 @@ pub fn Machine.load(edit self, name: Str, address: Int, code: [u8], spare: Size 
     touched_page_is_not_data(@memory, room, at)
   }
 
-  @memory.load_code(address, padded(code, room.size))
+  @memory.load_code(address, code, room.size)
   @layout.add(name, room)
-}
-
-fn padded(code: [u8], size: Size) -> List<u8> {
-  require code.size <= size
-  claim result.size == size
-  claim every i in 0..size {
-    result[i] == if i < code.size { code[i] } else { 0 }
-  }
-
-  var bytes = copy code
-  bytes.grow_to(size, 0)
-  bytes
 }
 
 // Marks `size` addresses as firmware, for as long as the machine lasts. From each task's next

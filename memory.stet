@@ -211,39 +211,6 @@ pub fn Memory.check_no_data(self, address: Int, size: Int) fails MapError {
   }
 }
 
-// Puts code in both views, and maps the pages that it needs. They may hold other code already.
-pub fn Memory.load_code(edit self, address: Int, code: [u8]) {
-  require not @has_patch()
-  proved require @has_room(address, code.size)
-  proved require every at in address..address + code.size { not @is_data(at) }
-  claim not @has_patch()
-  claim every view: View, at: Int {
-    if address <= at < address + code.size {
-      @byte(view, at) == code[at - address]
-    } else {
-      @byte(view, at) == (old self).byte_once_mapped(address, address + code.size, view, at)
-    }
-  }
-
-  var done = 0
-  while done < code.size {
-    // It's as if just the part that's done had been loaded.
-    invariant every view: View, at: Int {
-      if address <= at < address + done {
-        @byte(view, at) == code[at - address]
-      } else {
-        @byte(view, at) == (old self).byte_once_mapped(address, address + done, view, at)
-      }
-    }
-
-    Piece { page, offset, size } = first_piece(address + done, code.size - done)
-    if @pages[page] is :unmapped { @pages[page] = :code(zeroed_frame()) }
-    :code(frame) = edit @pages[page] else panic("the page isn't data, and none is split")
-    frame.value[offset..offset + size].copy_from(code[done..done + size])
-    done += size
-  }
-}
-
 pub fn Memory.has_patch(self) -> Bool { not @splits.is_empty() }
 
 // Whether a view has `code` at `address`, and then zeros up to `size` bytes in all.
@@ -262,6 +229,37 @@ fn next_bytes(address: Int, code: [u8], size: Int, done: Size) -> [u8] {
 
   most = first_piece(address + done, size - done).size
   if done < code.size { code[done..min(done + most, code.size)] } else { zeros[..most] }
+}
+
+// Puts code in both views, and then zeros up to `size` bytes in all. It maps the pages that it
+// needs, which may hold other code already.
+pub fn Memory.load_code(edit self, address: Int, code: [u8], size: Int) {
+  require not @has_patch()
+  proved require @has_room(address, size)
+  proved require every at in address..address + size { not @is_data(at) }
+  claim not @has_patch()
+  claim every view: View, at: Int {
+    @byte(view, at)
+      == if address <= at < address + size {
+        code.get(at - address) else 0
+      } else {
+        (old self).byte_once_mapped(address, address + size, view, at)
+      }
+  }
+
+  var done = 0
+  while done < size {
+    bytes = next_bytes(address, code, size, done)
+    @load_piece(address + done, bytes)
+    done += bytes.size
+  }
+}
+
+fn Memory.load_piece(edit self, address: Int, bytes: [u8]) {
+  Piece { page, offset, size } = first_piece(address, bytes.size)
+  if @pages[page] is :unmapped { @pages[page] = :code(zeroed_frame()) }
+  :code(frame) = edit @pages[page] else panic("the page isn't data, and none is split")
+  frame.value[offset..offset + size].copy_from(bytes)
 }
 
 // Whether the patched view has some bytes, which are all on one page.

@@ -58,15 +58,15 @@ test "a bad mapping is refused whole" {
 // Pages 0 to 2 are code that's all ones, and page 3 is data.
 fn code_then_data() -> Memory {
   var memory = Memory.new(4 * page_size)
-  memory.load_code(0, List.filled(3 * page_size, u8(1)))
+  memory.load_code(0, List.filled(3 * page_size, u8(1)), 3 * page_size)
   memory.map_data(3 * page_size, page_size)
   memory
 }
 
 test "code can share a page with code, but not with data" {
   var memory = two_data_pages()
-  memory.load_code(10, [1, 2])
-  memory.load_code(12, [3])
+  memory.load_code(10, [1, 2], 2)
+  memory.load_code(12, [3], 1)
   expect memory.check_no_data(page_size - 1, 2) fails :already_mapped(4096)
   expect memory.map_data(0, page_size) fails :already_mapped(0)
   expect memory.bytes(9, 5, each(View.all)) == [0, 1, 2, 3, 0]
@@ -112,7 +112,7 @@ test "keeping one view frees the other's pages" {
 // Page 0 is code in both views, page 1 in the base alone, and page 2 in the patched view alone.
 fn lopsided() -> Memory {
   var memory = Memory.new(4 * page_size)
-  memory.load_code(page_size - 1, [1, 1])
+  memory.load_code(page_size - 1, [1, 1], 2)
   memory.unmap_patched(1)
   memory.patch_code(2 * page_size + 1, [2], 1)
   memory

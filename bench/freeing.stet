@@ -2,7 +2,7 @@
 //
 // Several machines are patched in turn, and all stay alive. If each update's pages are freed, the
 // next one reuses them, and the peak stays where the first update left it.
-import livepatch { Change, Machine, Placement }
+import livepatch { Change, Machine }
 import unix { Process }
 
 const code_size = 8 << 20
@@ -14,15 +14,9 @@ fn peak_bytes() -> Int {
   peak
 }
 
-// The code comes from a patch, since `load` makes a passing copy of it. That would raise the peak
-// by as much as an update does, and hide the first one.
 fn loaded_machine() -> Machine {
   var machine = Machine.new(code_size)
-  machine.begin_entries([
-    :add(Placement { routine: "all", address: 0, code: [255], spare: code_size - 1 }),
-  ])
-  machine.confirm()
-  _ = machine.finish()
+  machine.load("all", 0, [255], spare: code_size - 1)
   machine
 }
 

@@ -1,4 +1,5 @@
-import livepatch { Fault, LoadError, MapError, NoSuchTask, Room, View }
+import livepatch { Fault, LoadError, Machine, MapError, NoSuchTask, Room, View }
+import tasks
 import ./plant { bytes_in, data, paint, plant, weld }
 
 test "a task reads code, and can't write it" {
@@ -44,6 +45,15 @@ test "a routine that doesn't fit is refused, and leaves no trace" {
   expect machine.load("new", 0x7000, [9], spare: 1 << 56) fails MapError.out_of_range
   expect machine.pages_in_use() == 3 and bytes_in(machine, :base, weld - 1, 1) == [0]
   expect machine.load("new", paint + 16, [9]) succeeds
+}
+
+test "loading a routine takes no memory for a copy of its room" {
+  size = 16 << 20
+  tasks.isolated(limits: tasks.Limits { memory: 3 * size / 2 }, () => {
+    var machine = Machine.new(size)
+    machine.load("large", 0, [1], spare: size - 1)
+    expect bytes_in(machine, :base, 0, 2) == [1, 0] and bytes_in(machine, :base, size - 1, 1) == [0]
+  })
 }
 
 test "a routine is found by its name, and by any address in its room" {
