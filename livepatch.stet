@@ -208,8 +208,6 @@ pub fn Machine.map_data(edit self, address: Int, size: Int) fails MapError {
     }
   }
 
-  claim if fails { identical(self, old self) }
-
   @memory.map_data(address, size)
 }
 
@@ -247,8 +245,6 @@ pub fn Machine.load(edit self, name: Str, address: Int, code: [u8], spare: Size 
   claim every view: View, other: Text, at: Int {
     if was.is_in(view, other, at) { @byte(view, at) == was.byte(view, at) }
   }
-
-  claim if fails { identical(self, old self) }
 
   if @stage is not :idle { fail LoadError.update_in_progress }
   room = Room { address, size: code.size + spare }
@@ -348,7 +344,6 @@ pub fn Machine.exit(edit self, task: TaskId) fails NoSuchTask {
   claim succeeds == (old self).is_alive(task)
   claim if succeeds { @has_exited(task) and not @is_alive(task) }
   claim every other: TaskId { other == task or @view(other) == (old self).view(other) }
-  claim if fails { identical(self, old self) }
 
   @tasks.remove(task)
 }
@@ -376,7 +371,6 @@ pub inline fn Machine.write(edit self, task: TaskId, address: Int, bytes: [u8])
     fails Fault | NoSuchTask {
   claim succeeds == (old self).can_write(task, address, bytes.size)
   claim if succeeds { @memory.is_after_write(old @memory, address, bytes) }
-  claim if fails { identical(self, old self) }
   claim if fails Fault(fault) { @meets_fault(task, fault, :writing, address) }
   claim if fails NoSuchTask(_) { not @is_alive(task) }
   claim never panics

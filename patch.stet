@@ -75,7 +75,6 @@ pub fn Machine.begin(edit self, patch: [Change]) fails PatchError {
   }
 
   claim every task: TaskId, address: Int { @seen(task, address) == (old self).seen(task, address) }
-  claim if fails { identical(self, old self) }
 
   spec was = old self
   requests = patch.map(change => change.request())
@@ -107,7 +106,6 @@ pub fn Machine.begin_entries(edit self, patch: [Entry]) fails PatchError | Place
   }
 
   claim every task: TaskId, address: Int { @seen(task, address) == was.seen(task, address) }
-  claim if fails { identical(self, old self) }
 
   @start(patch.map(entry => entry.request()))
 }

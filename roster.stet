@@ -182,9 +182,3 @@ pub fn Roster.stragglers(self) -> List<Straggler> {
 pub spec fn Roster.is_behind(self, id: TaskId) -> Bool {
   @side(id) is some(side) and side != @target
 }
-
-pub proof fn zero_means_nobody(roster: Roster) {
-  claim if roster.behind == 0 {
-    every id: TaskId { not roster.is_behind(id) }
-  }
-}

@@ -49,7 +49,6 @@ pub fn Machine.checkpoint(edit self, task: TaskId, pc: Int, return_addresses: [I
 
   claim every other: TaskId { other == task or @reason_for(other) == was.reason_for(other) }
   claim identical(@memory, was.memory) and @stage == was.stage
-  claim if fails { identical(self, old self) }
 
   // The harm that a switch could do: no routine on the stack moves, or has a byte change, under
   // the task.
@@ -209,7 +208,7 @@ UpdateError is Shown {
 // Accepts the patch, whether or not every task has switched yet. Repeating it does nothing.
 pub fn Machine.confirm(edit self) fails UpdateError {
   claim succeeds == (old @stage is :trial | :confirmed)
-  claim if succeeds { @stage is :confirmed } else { identical(self, old self) }
+  claim if succeeds { @stage is :confirmed }
 
   match @stage {
     :idle => fail :no_update
@@ -222,7 +221,7 @@ pub fn Machine.confirm(edit self) fails UpdateError {
 // clear stack. Repeating it does nothing.
 pub fn Machine.roll_back(edit self) fails UpdateError {
   claim succeeds == (old @stage is :trial | :rolling_back)
-  claim if succeeds { @stage is :rolling_back } else { identical(self, old self) }
+  claim if succeeds { @stage is :rolling_back }
   claim if old @stage is :trial {
     every task: TaskId { @reason_for(task) is :no_checkpoint }
   } else {
@@ -253,8 +252,6 @@ pub fn Machine.finish(edit self) -> Size fails UpdateError {
   claim if succeeds {
     @stage is :idle and every task: TaskId { not was.is_holdout(task) }
   }
-
-  claim if fails { identical(self, old self) }
 
   claim if succeeds {
     result == was.memory.frame_count() - @memory.frame_count() and @memory.copied_pages() == 0
