@@ -1,8 +1,11 @@
 // Patches the code of a simulated machine while its tasks keep running.
+//
+// This file has the Machine, and the rules that hold across all of its calls. The parts have the
+// calls, each with the rules of its own.
 
 pub module
 
-part patch, building, update, terms
+part setup, tasks, access, lookups, patch, building, update, terms
 part proofs/patch, proofs/building, proofs/update
 
 import bitset { BitSet }
@@ -21,18 +24,6 @@ pub type MarkError = marks.MarkError
 pub type Room = rooms.Room
 pub type TaskId = roster.TaskId
 pub type NoSuchTask = roster.NoSuchTask
-
-pub type LoadError = update_in_progress | name_taken | overlaps(Text)
-
-LoadError is Shown {
-  fn text(self) -> Text {
-    match self {
-      :update_in_progress => "a routine can't be loaded during an update"
-      :name_taken => "a routine already has that name"
-      :overlaps(name) => "the routine would overlap {name}"
-    }
-  }
-}
 
 pub type Machine {
   memory: Memory,
@@ -189,283 +180,9 @@ pub fn Machine.new(size: Size) -> Machine {
   Machine { memory: Memory.new(size), layout: Layout.new(), base_side: tasks.target, tasks }
 }
 
-// Maps whole pages of zeros, which every task can read and write.
-pub fn Machine.map_data(edit self, address: Int, size: Int) fails MapError {
-  spec was = old self
-
-  claim succeeds
-    == (was.memory.has_room(address, size)
-      and address % page_size == 0
-      and size % page_size == 0
-      and every at in address..address + size { was.memory.is_free(at) })
-  claim if succeeds {
-    every view: View, at: Int {
-      if address <= at < address + size {
-        @is_data(at) and @byte(view, at) == 0
-      } else {
-        @is_data(at) == was.is_data(at) and @byte(view, at) == was.byte(view, at)
-      }
-    }
-  }
-
-  @memory.map_data(address, size)
-}
-
-// Puts a routine at `address`, followed by `spare` zeros that a patch can grow it into. The pages
-// that it touches become code pages, which can't also hold data.
-pub fn Machine.load(edit self, name: Str, address: Int, code: [u8], spare: Size = 0)
-    fails LoadError | MapError {
-  spec was = old self
-  spec asked = Room { address, size: code.size + spare }
-
-  claim succeeds
-    == (was.stage is :idle
-      and was.memory.has_room(address, asked.size)
-      and (every at in address..address + asked.size { not was.is_data(at) })
-      and was.room_of(:base, name) is none
-      and every other: Text { are_apart(was.room_of(:base, other), asked) })
-
-  claim if succeeds {
-    every view: View, other: Text {
-      @room_of(view, other) == if other == name { asked } else { was.room_of(view, other) }
-    }
-  }
-
-  claim if succeeds {
-    every view: View, at: Int {
-      if asked.has(at) {
-        @byte(view, at) == (code.get(at - address) else 0)
-      } else {
-        @byte(view, at) == was.memory.byte_once_mapped(address, address + asked.size, view, at)
-      }
-    }
-  }
-
-  // The harm that loading could do: no routine that's already there has a byte change.
-  claim every view: View, other: Text, at: Int {
-    if was.is_in(view, other, at) { @byte(view, at) == was.byte(view, at) }
-  }
-
-  if @stage is not :idle { fail LoadError.update_in_progress }
-  room = Room { address, size: code.size + spare }
-  @memory.check_range(address, room.size)
-  if @layout.base.named(name) is not none { fail LoadError.name_taken }
-  if @layout.base.overlapping(room) is some(id) {
-    fail LoadError.overlaps(@layout.base.get(id).name)
-  }
-
-  @memory.check_no_data(address, room.size)
-
-  // Data comes in whole pages, so the rest of the room's pages have none either.
-  prove every at: Int {
-    if room.touches_page_of(at) { not @memory.is_data(at) }
-  } by {
-    touched_page_is_not_data(@memory, room, at)
-  }
-
-  @memory.load_code(address, code, room.size)
-  @layout.add(name, room)
-}
-
-// Marks `size` addresses as firmware, for as long as the machine lasts. From each task's next
-// checkpoint on, a frame there doesn't hold it. The range needn't be mapped, or inside the machine.
-//
-// A mark makes no difference at an address that a routine has in either view.
-pub fn Machine.mark_firmware(edit self, address: Int, size: Int) fails MarkError {
-  claim succeeds == (size >= 1 and address >= 0)
-  claim if succeeds {
-    every at: Int {
-      @is_marked(at) == ((old self).is_marked(at) or address <= at < address + size)
-    }
-  }
-
-  // It changes nothing else: no page, no routine, and no task's view or reason.
-  claim identical(self, Machine { ..old self, marks: @marks })
-  claim never panics
-
-  @marks.add(address, size)
-}
-
-// Returns the address and the room that a routine has in a view, or none if it isn't there. To find
-// one for a task, use `room_seen_by`.
-pub fn Machine.room_of(self, view: View, name: Str) -> Room? { @layout.room(view, name) }
-
-// Returns the name of the routine whose room has an address in a view, if there is one.
-pub fn Machine.routine_at(self, view: View, address: Int) -> Text? {
-  claim if result is some(name) { @is_in(view, name, address) }
-  claim every name: Text {
-    if @is_in(view, name, address) { result == name }
-  }
-
-  try @layout.name_at(view, address)
-}
-
-// Returns the address and the room that a routine has in the code that a task reads, or none if it
-// isn't there. The answer holds until the task switches or exits, or a routine is loaded.
-pub fn Machine.room_seen_by(self, task: TaskId, name: Str) -> Room? fails NoSuchTask {
-  claim succeeds == @is_alive(task)
-  claim if succeeds { result == @seen_room(task, name) }
-
-  @room_of(@view(task) else fail NoSuchTask {}, name)
-}
-
-// Returns the name of the routine that has an address in the code that a task reads, if there is
-// one. The answer holds for as long as those of `room_seen_by` do.
-pub fn Machine.routine_seen_by(self, task: TaskId, address: Int) -> Text? fails NoSuchTask {
-  claim succeeds == @is_alive(task)
-  claim if succeeds {
-    every name: Text {
-      (result == name) == (@seen_room(task, name) is some(room) and room.has(address))
-    }
-  }
-
-  @routine_at(@view(task) else fail NoSuchTask {}, address)
-}
-
 // How many pages are allocated, counting both copies of a patched one. It walks the page table.
 pub fn Machine.pages_in_use(self) -> Int {
   claim result == @memory.frame_count()
 
   @memory.pages_in_use()
-}
-
-// Adds a task whose stack is empty, so during an update it starts in the view that the others are
-// moving to. The name is only for reports, and needn't be unique.
-pub fn Machine.spawn(edit self, name: Str) -> TaskId {
-  claim not (old self).is_alive(result) and @name_of(result) == name
-  claim @view(result) == if @stage is :trial | :confirmed { View.patched } else { View.base }
-  claim every other: TaskId { other == result or @view(other) == (old self).view(other) }
-  claim @holdout_count() == (old self).holdout_count()
-
-  @tasks.add(name)
-}
-
-pub fn Machine.exit(edit self, task: TaskId) fails NoSuchTask {
-  claim succeeds == (old self).is_alive(task)
-  claim if succeeds { @has_exited(task) and not @is_alive(task) }
-  claim every other: TaskId { other == task or @view(other) == (old self).view(other) }
-
-  @tasks.remove(task)
-}
-
-// Returns the view that a task sees, or none if it has exited. That name only holds until the
-// update is finished, when the task's view becomes the base.
-pub inline fn Machine.view(self, task: TaskId) -> View? {
-  if try @tasks.side(task) == @base_side { :base } else { :patched }
-}
-
-// Fills `into` with the code or data that a task sees from `address` on.
-pub inline fn Machine.read(self, task: TaskId, address: Int, edit into: [u8])
-    fails Fault | NoSuchTask {
-  claim succeeds == @can_read(task, address, into.size)
-  claim if succeeds { @sees(task, address, into) } else { into == old into }
-  claim if fails Fault(fault) { @meets_fault(task, fault, :reading, address) }
-  claim if fails NoSuchTask(_) { not @is_alive(task) }
-  claim never panics
-
-  @memory.read(@view(task) else fail NoSuchTask {}, address, edit into)
-}
-
-// Writes data, which every task sees at once. After a fault, nothing has been written.
-pub inline fn Machine.write(edit self, task: TaskId, address: Int, bytes: [u8])
-    fails Fault | NoSuchTask {
-  claim succeeds == (old self).can_write(task, address, bytes.size)
-  claim if succeeds { @memory.is_after_write(old @memory, address, bytes) }
-  claim if fails Fault(fault) { @meets_fault(task, fault, :writing, address) }
-  claim if fails NoSuchTask(_) { not @is_alive(task) }
-  claim never panics
-
-  view = @view(task) else fail NoSuchTask {}
-  @memory.write(view, address, bytes)
-}
-
-// Reads through a view without being a task, as a supervisor or a debugger does.
-pub fn Machine.inspect(self, view: View, address: Int, edit into: [u8]) fails Fault {
-  claim succeeds == every at in address..address + into.size { @byte(view, at) is not none }
-  claim if succeeds {
-    every i in 0..into.size { @byte(view, address + i) == into[i] }
-  } else {
-    into == old into
-  }
-
-  claim if fails Fault(fault) { @memory.is_first_fault(fault, view, :reading, address) }
-  claim never panics
-
-  @memory.read(view, address, edit into)
-}
-
-// These read and write one number. It's little-endian, and needn't be aligned.
-
-pub fn Machine.read_u8(self, task: TaskId, address: Int) -> u8 fails Fault | NoSuchTask {
-  claim succeeds == @can_read(task, address, 1)
-  claim if succeeds { @sees(task, address, [result]) }
-  claim if fails Fault(fault) { @meets_fault(task, fault, :reading, address) }
-  claim if fails NoSuchTask(_) { not @is_alive(task) }
-  claim never panics
-
-  var bytes = [u8(0); 1]
-  @read(task, address, edit bytes)
-  bytes[0]
-}
-
-pub fn Machine.read_u32(self, task: TaskId, address: Int) -> u32 fails Fault | NoSuchTask {
-  claim succeeds == @can_read(task, address, 4)
-  claim if succeeds { @sees(task, address, result.le_bytes()) }
-  claim if fails Fault(fault) { @meets_fault(task, fault, :reading, address) }
-  claim if fails NoSuchTask(_) { not @is_alive(task) }
-  claim never panics
-
-  var bytes = [u8(0); 4]
-  @read(task, address, edit bytes)
-  bytes.load_le32(0)
-}
-
-pub fn Machine.read_u64(self, task: TaskId, address: Int) -> u64 fails Fault | NoSuchTask {
-  claim succeeds == @can_read(task, address, 8)
-  claim if succeeds { @sees(task, address, result.le_bytes()) }
-  claim if fails Fault(fault) { @meets_fault(task, fault, :reading, address) }
-  claim if fails NoSuchTask(_) { not @is_alive(task) }
-  claim never panics
-
-  var bytes = [u8(0); 8]
-  @read(task, address, edit bytes)
-  bytes.load_le64(0)
-}
-
-pub fn Machine.write_u8(edit self, task: TaskId, address: Int, value: u8) fails Fault | NoSuchTask {
-  claim succeeds == (old self).can_write(task, address, 1)
-  claim if succeeds { @memory.is_after_write(old @memory, address, [value]) }
-  claim if fails Fault(fault) { @meets_fault(task, fault, :writing, address) }
-  claim if fails NoSuchTask(_) { not @is_alive(task) }
-  claim never panics
-
-  @write(task, address, [value])
-}
-
-pub fn Machine.write_u32(edit self, task: TaskId, address: Int, value: u32)
-    fails Fault | NoSuchTask {
-  claim succeeds == (old self).can_write(task, address, 4)
-  claim if succeeds {
-    @memory.is_after_write(old @memory, address, value.le_bytes())
-  }
-
-  claim if fails Fault(fault) { @meets_fault(task, fault, :writing, address) }
-  claim if fails NoSuchTask(_) { not @is_alive(task) }
-  claim never panics
-
-  @write(task, address, value.le_bytes())
-}
-
-pub fn Machine.write_u64(edit self, task: TaskId, address: Int, value: u64)
-    fails Fault | NoSuchTask {
-  claim succeeds == (old self).can_write(task, address, 8)
-  claim if succeeds {
-    @memory.is_after_write(old @memory, address, value.le_bytes())
-  }
-
-  claim if fails Fault(fault) { @meets_fault(task, fault, :writing, address) }
-  claim if fails NoSuchTask(_) { not @is_alive(task) }
-  claim never panics
-
-  @write(task, address, value.le_bytes())
 }
