@@ -36,6 +36,9 @@ pub type Machine {
   // The ids of the base view's routines that the patch has changed, moved or removed.
   changed: BitSet = BitSet.new(),
 }
+  // ---- What's true of a machine between calls.
+  //
+  // The tasks' target is the view that the stage calls for, and an update leaves nothing behind.
   claim (@base_side == @tasks.target) == (@stage is :idle | :rolling_back)
   claim if @stage is :idle {
     @tasks.behind == 0
@@ -44,6 +47,7 @@ pub type Machine {
       and every id: Int { not @changed.has(id) }
   }
 
+  // Each view has code pages for just its routines.
   claim maps_its_routines(@memory, @layout, :base)
   claim maps_its_routines(@memory, @layout, :patched)
 
@@ -55,10 +59,17 @@ pub type Machine {
   // A page is only held twice if the views differ in it.
   claim @memory.copies_only_changes()
 
+  // ---- What no call does. This and the groups below cover a method that's added later too.
+
   // A call that's refused changes nothing.
   claim every pub method {
     if fails { identical(self, old self) }
   }
+
+  // A machine keeps the size that it was made with.
+  claim every pub method { @memory.page_count() == (old @memory).page_count() }
+
+  // ---- The stages of an update.
 
   // Only `confirm` confirms a patch.
   claim every pub method except [confirm] { old @stage is :confirmed or @stage is not :confirmed }
@@ -67,6 +78,8 @@ pub type Machine {
   claim every pub method except [begin, begin_entries, confirm, roll_back, finish] {
     @stage == old @stage
   }
+
+  // ---- Tasks.
 
   // Only `spawn` starts a task, and only `exit` ends one.
   claim every pub method except [spawn, exit] {
@@ -80,29 +93,19 @@ pub type Machine {
     }
   }
 
-  // Only a checkpoint moves a task. `finish` renames the task's view, and has its own claim.
-  claim every pub method except [checkpoint, finish] {
-    every task: TaskId {
-      (old self).view(task) is none or @view(task) is none or @view(task) == (old self).view(task)
-    }
-  }
-
-  // Whatever its view is called, a task's routines stay where they are until it switches or exits,
-  // or one is loaded. `checkpoint` has its own claim.
-  claim every pub method except [checkpoint, load] {
-    every task: TaskId, name: Text {
-      if (old self).is_alive(task) and @is_alive(task) {
-        @seen_room(task, name) == (old self).seen_room(task, name)
-      }
-    }
-  }
-
   // A task keeps its name.
   claim every pub method {
     every task: TaskId {
       if (old self).is_alive(task) and @is_alive(task) {
         @name_of(task) == (old self).name_of(task)
       }
+    }
+  }
+
+  // Only a checkpoint moves a task. `finish` renames the task's view, and has its own claim.
+  claim every pub method except [checkpoint, finish] {
+    every task: TaskId {
+      (old self).view(task) is none or @view(task) is none or @view(task) == (old self).view(task)
     }
   }
 
@@ -113,10 +116,12 @@ pub type Machine {
     }
   }
 
-  // Only a write changes data, and nothing unmaps it.
-  claim every pub method except [write, write_u8, write_u32, write_u64] {
+  // ---- Pages and data.
+
+  // Only these four calls map a page or unmap one, so a wild address stays a fault.
+  claim every pub method except [map_data, load, begin_entries, finish] {
     every view: View, address: Int {
-      if (old self).is_data(address) { @byte(view, address) == (old self).byte(view, address) }
+      (@byte(view, address) is none) == ((old self).byte(view, address) is none)
     }
   }
 
@@ -125,18 +130,14 @@ pub type Machine {
     every address: Int { @is_data(address) == (old self).is_data(address) }
   }
 
-  // No other call maps a page or unmaps one, so a wild address stays a fault.
-  claim every pub method except [map_data, load, begin_entries, finish] {
+  // Only a write changes data, and nothing unmaps it.
+  claim every pub method except [write, write_u8, write_u32, write_u64] {
     every view: View, address: Int {
-      (@byte(view, address) is none) == ((old self).byte(view, address) is none)
+      if (old self).is_data(address) { @byte(view, address) == (old self).byte(view, address) }
     }
   }
 
-  // Only `mark_firmware` marks an address, and nothing takes a mark away.
-  claim every pub method except [mark_firmware] { identical(@marks, old @marks) }
-
-  // A machine keeps the size that it was made with.
-  claim every pub method { @memory.page_count() == (old @memory).page_count() }
+  // ---- Routines and their code.
 
   // Only `load` and `finish` change which routines the base view has, or where.
   claim every pub method except [finish, load] {
@@ -147,6 +148,16 @@ pub type Machine {
   claim every pub method except [begin_entries, finish, load] {
     every name: Text {
       @room_of(:patched, name) == (old self).room_of(:patched, name)
+    }
+  }
+
+  // Whatever its view is called, a task's routines stay where they are until it switches or exits,
+  // or one is loaded. `checkpoint` has its own claim.
+  claim every pub method except [checkpoint, load] {
+    every task: TaskId, name: Text {
+      if (old self).is_alive(task) and @is_alive(task) {
+        @seen_room(task, name) == (old self).seen_room(task, name)
+      }
     }
   }
 
@@ -168,8 +179,14 @@ pub type Machine {
     }
   }
 
+  // ---- Firmware.
+
+  // Only `mark_firmware` marks an address, and nothing takes a mark away.
+  claim every pub method except [mark_firmware] { identical(@marks, old @marks) }
+
 // Returns a machine with nothing mapped, whose addresses run from 0 up to `size`, rounded up to
-// whole pages. A page that isn't mapped only costs its entry in the page table.
+// whole pages. Each page takes 24 bytes in the page table, mapped or not. The index of routines
+// takes as much again for each page up to the highest that has had code.
 pub fn Machine.new(size: Size) -> Machine {
   claim result.stage is :idle and every task: TaskId { not result.is_alive(task) }
   claim every view: View, name: Text { result.room_of(view, name) is none }
