@@ -5,7 +5,7 @@
 
 pub module
 
-part setup, tasks, access, lookups, patch, building, update, terms
+part setup, tasks, access, lookups, patch, requests, building, update, terms
 part proofs/patch, proofs/building, proofs/update
 
 import bitset { BitSet }

@@ -110,24 +110,6 @@ pub fn Machine.begin_entries(edit self, patch: [Entry]) fails PatchError | Place
   @start(patch.map(entry => entry.request()))
 }
 
-// A change or an entry, in a form that borrows its code.
-data Request { name: Str, action: Action, code: [u8] }
-
-type Action = change | add(Room) | move(Room) | remove
-
-fn Change.request(self) -> Request { Request { name: @routine, action: :change, code: @code } }
-
-fn Placement.room(self) -> Room { Room { address: @address, size: @code.size + @spare } }
-
-fn Entry.request(self) -> Request {
-  match self {
-    :change(change) => change.request()
-    :add(new) => Request { name: new.routine, action: :add(new.room()), code: new.code }
-    :move(new) => Request { name: new.routine, action: :move(new.room()), code: new.code }
-    :remove(name) => Request { name, action: :remove, code: [] }
-  }
-}
-
 // A request that's been looked up: the routine's id and room in the base view, if it's there, and
 // its room in the patched view.
 data Step { name: Str, code: [u8], id: Size?, from: Room?, to: Room? }
