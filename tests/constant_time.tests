@@ -1,7 +1,7 @@
 // The checkpoints of one update, on a machine of any size. test/constant_time.sh and test/frames.sh
 // count their work.
 import livepatch { Change, Entry, Machine, Outcome, Stage, TaskId, page_size }
-import ./plant { add, move }
+import ./helpers { add, move }
 
 // The parts of the update, in order.
 type Phase =

@@ -1,7 +1,8 @@
 // Real threads share a machine through a locked port.
 import cores
 import livepatch { Machine, TaskId, UpdateError }
-import ./plant { add, controller, data, main_loop, move, new_weld, plant, weld }
+import ./helpers { add, move, new_weld }
+import ./plant { data, main_loop, plant, weld }
 
 locked port Shared = Machine {
   begin,
@@ -109,14 +110,15 @@ fn keep_swapping() {
 }
 
 test "an arm always finds weld while it's swapped, whatever order the cores run in" {
-  var (machine, arm) = controller()
+  var machine = plant()
+  arm = machine.spawn("arm")
   machine.begin_entries([move("weld", 0x2000, [2, 2]), add("clamp", 0x2010, [7, 7])])
   machine.confirm()
   simulate(only: [], () => with Shared = copy machine {
     _ = cores.map([0, 1], core => {
       if core == 1 { return keep_swapping() }
       for _ in 0..rounds {
-        _ = Shared.checkpoint(arm, 0x1002, [])
+        _ = Shared.checkpoint(arm, main_loop, [])
         room = Shared.room_seen_by(arm, "weld") else panic("every view has weld")
         expect Shared.read_u8(arm, room.address) == 2
         expect Shared.routine_seen_by(arm, room.address) == "weld"

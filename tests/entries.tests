@@ -1,17 +1,19 @@
 // Patches that add, move and remove routines.
 import livepatch {
-  Change, Entry, Fault, LoadError, Machine, MapError, PatchError, PlacementError, Reason, Room,
-  TaskId,
+  Change, Entry, Fault, LoadError, Machine, MapError, PatchError, PlacementError, Room, TaskId,
 }
-import ./plant { add, bytes_in, move, packed }
+import ./controller { controller }
+import ./helpers { add, bytes_in, hold, move }
+
+// The controller, with a routine right after weld and one on a page of its own. 3 pages are in use.
+fn packed() -> (Machine, TaskId) {
+  var (machine, arm) = controller()
+  machine.load("paint", 0x1006, [3, 3])
+  machine.load("log", 0x2000, [4, 4])
+  (machine, arm)
+}
 
 fn the_fix() -> List<Entry> { [move("weld", 0x3000, [9, 9, 9]), add("clamp", 0x3010, [7])] }
-
-// Reports a stack that has to hold the only task, and returns why it does.
-fn Machine.hold(edit self, arm: TaskId, pc: Int, returns: [Int]) -> Reason {
-  expect @checkpoint(arm, pc, returns) == :held
-  @holdouts()[0].reason
-}
 
 fn Machine.switch(edit self, arm: TaskId) { expect @checkpoint(arm, 0x1002, []) == :switched }
 
@@ -21,7 +23,7 @@ test "a routine that outgrows its room moves, and brings a helper" {
   expect machine.pages_in_use() == 5 and machine.read_u8(arm, 0x1004) == 2
   expect machine.read_u8(arm, 0x3000) fails Fault.unmapped(0x3000)
   expect machine.write_u8(arm, 0x3000, 1) fails Fault.unmapped(0x3000)
-  expect machine.hold(arm, 0x1005, [0x1002]) == :inside("weld", 0x1005)
+  expect hold(edit machine, arm, 0x1005, [0x1002]) == :inside("weld", 0x1005)
   machine.switch(arm)
   expect machine.read_u8(arm, 0x1004) == 0 and machine.read_u8(arm, 0x3000) == 9
   expect machine.write_u8(arm, 0x3000, 1) fails Fault.read_only(0x3000)
@@ -34,7 +36,7 @@ test "a rollback waits for an added routine, and then takes it away" {
   machine.begin_entries(the_fix())
   machine.switch(arm)
   machine.roll_back()
-  expect machine.hold(arm, 0x3010, [0x1002]) == :inside("clamp", 0x3010)
+  expect hold(edit machine, arm, 0x3010, [0x1002]) == :inside("clamp", 0x3010)
   machine.switch(arm)
   expect machine.map_data(0x3000, 0x1000) fails MapError.already_mapped(0x3000)
   expect machine.load("clamp", 0x3010, [7]) fails LoadError.update_in_progress
@@ -47,7 +49,7 @@ test "a removed routine keeps its page until the update is finished" {
   var (machine, arm) = packed()
   machine.begin_entries([:remove("log")])
   expect machine.pages_in_use() == 3
-  expect machine.hold(arm, 0x2001, [0x1002]) == :inside("log", 0x2001)
+  expect hold(edit machine, arm, 0x2001, [0x1002]) == :inside("log", 0x2001)
   newcomer = machine.spawn("newcomer")
   expect machine.read_u8(newcomer, 0x2000) fails Fault.unmapped(0x2000)
   machine.switch(arm)
@@ -66,10 +68,10 @@ test "two routines swap places, and a stack is read by its own view" {
   expect machine.room_of(:patched, "weld") == Room { address: 0x1006, size: 2 }
   expect machine.routine_at(:base, 0x1005) == "weld"
   expect machine.routine_at(:patched, 0x1005) == "paint"
-  expect machine.hold(arm, 0x1005, [0x1002]) == :inside("weld", 0x1005)
+  expect hold(edit machine, arm, 0x1005, [0x1002]) == :inside("weld", 0x1005)
   machine.switch(arm)
   machine.roll_back()
-  expect machine.hold(arm, 0x1005, [0x1002]) == :inside("paint", 0x1005)
+  expect hold(edit machine, arm, 0x1005, [0x1002]) == :inside("paint", 0x1005)
 }
 
 test "a room may use addresses that the same patch vacates" {
@@ -119,8 +121,8 @@ test "a routine that only gains spare room has changed, though no page has" {
   expect machine.begin_entries([move("log", 0x2000, [4, 4])]) fails PatchError.changes_nothing
   machine.begin_entries([move("log", 0x2000, [4, 4], spare: 2)])
   expect machine.pages_in_use() == 3
-  expect machine.hold(arm, 0x2000, []) == :inside("log", 0x2000)
-  expect machine.hold(arm, 0x2002, []) == :unknown_address(0x2002)
+  expect hold(edit machine, arm, 0x2000, []) == :inside("log", 0x2000)
+  expect hold(edit machine, arm, 0x2002, []) == :unknown_address(0x2002)
   machine.switch(arm)
   machine.confirm()
   expect machine.finish() == 0
@@ -136,5 +138,6 @@ test "a routine that's moved to where it is, with the same bytes, holds nobody u
 test "a routine that only gets another name has changed" {
   var (machine, arm) = packed()
   machine.begin_entries([add("trace", 0x2000, [4, 4]), :remove("log")])
-  expect machine.pages_in_use() == 3 and machine.hold(arm, 0x2000, []) == :inside("log", 0x2000)
+  expect machine.pages_in_use() == 3
+    and hold(edit machine, arm, 0x2000, []) == :inside("log", 0x2000)
 }

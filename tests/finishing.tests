@@ -1,6 +1,8 @@
 import bytes
 import livepatch { Change, Entry, Holdout, Machine, TaskId, UpdateError, View, page_size }
-import ./plant { add, bytes_in, main_loop, new_weld, packed, paint, plant, weld }
+import ./controller { controller }
+import ./helpers { add, bytes_in, new_weld }
+import ./plant { main_loop, paint, plant, weld }
 
 test "old pages outlast the last task until the patch is confirmed" {
   var machine = plant()
@@ -124,7 +126,7 @@ fn Machine.update(edit self, arm: TaskId, patch: [Entry], keeps_patch: Bool = tr
 
 test "a machine that keeps adding and removing routines doesn't keep growing" {
   set_time_limit(120s)
-  var (machine, arm) = packed()
+  var (machine, arm) = controller()
   var early = 0
   for round in 0..100_000 {
     if round == 100 { early = bytes_held(machine) }
@@ -132,7 +134,7 @@ test "a machine that keeps adding and removing routines doesn't keep growing" {
     machine.update(arm, [:remove("helper {round}")])
   }
 
-  expect machine.pages_in_use() == 3 and bytes_held(machine) <= early
+  expect machine.pages_in_use() == 2 and bytes_held(machine) <= early
 }
 
 // The index of routines keeps 24 bytes for each page up to the highest that has had code, and a
@@ -153,7 +155,7 @@ test "a page that has lost its routines keeps nothing but its place in the index
 }
 
 test "a large patch that's rolled back holds no memory afterwards" {
-  var (machine, arm) = packed()
+  var (machine, arm) = controller()
   machine.update(arm, [add("first", 0x4000, [7])], keeps_patch: false)
   before = bytes_held(machine)
   patch = List.filled_by(0x7000, n => add("helper {n}", 0x9000 + n, [7]))

@@ -1,25 +1,18 @@
 // Ranges that are marked as firmware.
-import livepatch { Change, Fault, Holdout, Machine, MarkError, Reason, TaskId, View }
+import livepatch { Change, Fault, Holdout, Machine, MarkError, Reason, View }
 import tasks
-import ./plant { add, controller, move }
+import ./controller { controller }
+import ./helpers { add, hold, move, new_weld }
 
 const rom = 0xf000
 
 fn Machine.mark_rom(edit self) { @mark_firmware(rom, 0x100) }
 
-fn Machine.begin_fix(edit self) { @begin([Change { routine: "weld", code: [9, 9] }]) }
-
-// Reports a stack that has to hold the only task, and returns why it does.
-fn Machine.hold(edit self, arm: TaskId, pc: Int, returns: [Int]) -> Reason {
-  expect @checkpoint(arm, pc, returns) == :held
-  @holdouts()[0].reason
-}
-
 test "a mark frees a task that's stuck, from its next checkpoint" {
   var (machine, arm) = controller()
-  machine.begin_fix()
+  machine.begin(new_weld())
   stuck = Reason.unknown_address(0xffff_fff9)
-  expect machine.hold(arm, 0x1002, [0xffff_fff9]) == stuck
+  expect hold(edit machine, arm, 0x1002, [0xffff_fff9]) == stuck
   machine.mark_firmware(0xffff_fff0, 16)
   expect machine.holdouts() == [Holdout { task: arm, name: "arm", reason: stuck }]
   expect machine.read_u8(arm, 0x1004) == 2
@@ -30,46 +23,46 @@ test "a mark frees a task that's stuck, from its next checkpoint" {
 test "a checkpoint goes by the rest of the stack" {
   var (machine, arm) = controller()
   machine.mark_rom()
-  machine.begin_fix()
-  expect machine.hold(arm, 0x1005, [0xf010]) == :inside("weld", 0x1005)
-  expect machine.hold(arm, 0xf020, [0x1002, 0x1006]) == :inside("weld", 0x1006)
+  machine.begin(new_weld())
+  expect hold(edit machine, arm, 0x1005, [0xf010]) == :inside("weld", 0x1005)
+  expect hold(edit machine, arm, 0xf020, [0x1002, 0x1006]) == :inside("weld", 0x1006)
   expect machine.checkpoint(arm, 0xf020, [0x1002]) == :switched
 }
 
 test "an arm that was interrupted in weld is held, and one that was interrupted in main switches" {
   var (machine, arm) = controller()
   machine.mark_firmware(0xffff_fff0, 16)
-  machine.begin_fix()
-  expect machine.hold(arm, 0x1001, [0x1002, 0x1006, 0xffff_fff9]) == :inside("weld", 0x1006)
+  machine.begin(new_weld())
+  expect hold(edit machine, arm, 0x1001, [0x1002, 0x1006, 0xffff_fff9]) == :inside("weld", 0x1006)
   expect machine.checkpoint(arm, 0x1001, [0x1003, 0xffff_fff9]) == :switched
 }
 
 test "a return address belongs to the range that has the byte before it" {
   var (machine, arm) = controller()
   machine.mark_rom()
-  machine.begin_fix()
-  expect machine.hold(arm, 0xefff, []) == :unknown_address(0xefff)
-  expect machine.hold(arm, 0xf100, []) == :unknown_address(0xf100)
-  expect machine.hold(arm, 0x1002, [0xf000]) == :unknown_address(0xf000)
-  expect machine.hold(arm, 0x1002, [0xf101]) == :unknown_address(0xf101)
+  machine.begin(new_weld())
+  expect hold(edit machine, arm, 0xefff, []) == :unknown_address(0xefff)
+  expect hold(edit machine, arm, 0xf100, []) == :unknown_address(0xf100)
+  expect hold(edit machine, arm, 0x1002, [0xf000]) == :unknown_address(0xf000)
+  expect hold(edit machine, arm, 0x1002, [0xf101]) == :unknown_address(0xf101)
   expect machine.checkpoint(arm, 0xf0ff, [0xf001, 0xf100]) == :switched
 }
 
 test "an address that isn't marked still holds its task" {
   var (machine, arm) = controller()
   machine.mark_rom()
-  machine.begin_fix()
-  expect machine.hold(arm, 0x1002, [0xf010, 0x5000]) == :unknown_address(0x5000)
+  machine.begin(new_weld())
+  expect hold(edit machine, arm, 0x1002, [0xf010, 0x5000]) == :unknown_address(0x5000)
 }
 
 test "a mark counts in a rollback, and in later updates" {
   var (machine, arm) = controller()
   machine.mark_rom()
-  machine.begin_fix()
+  machine.begin(new_weld())
   expect machine.checkpoint(arm, rom, []) == :switched
   machine.roll_back()
   expect machine.checkpoint(arm, rom, []) == :switched and machine.finish() == 1
-  machine.begin_fix()
+  machine.begin(new_weld())
   expect machine.checkpoint(arm, rom, []) == :switched
 }
 
@@ -83,7 +76,7 @@ test "ranges may overlap, be on data or leave the machine, and they map nothing"
   expect machine.read_u8(arm, rom) fails Fault.unmapped(0xf000)
   expect machine.routine_at(each(View.base, :patched), rom) is none
   expect machine.write_u8(arm, 0x8000, 1) succeeds
-  machine.begin_fix()
+  machine.begin(new_weld())
   expect machine.checkpoint(arm, 0xf13f, [0x2_0000, 0x8004]) == :switched
 }
 
@@ -98,18 +91,18 @@ test "a range that's empty or starts below 0 is refused" {
   var (machine, arm) = controller()
   expect machine.mark_firmware(rom, 0) fails MarkError.empty
   expect machine.mark_firmware(-1, 2) fails MarkError.negative_address
-  machine.begin_fix()
-  expect machine.hold(arm, rom, []) == :unknown_address(rom)
-  expect machine.hold(arm, 0, []) == :unknown_address(0)
+  machine.begin(new_weld())
+  expect hold(edit machine, arm, rom, []) == :unknown_address(rom)
+  expect hold(edit machine, arm, 0, []) == :unknown_address(0)
 }
 
 test "the largest range has no address below 0" {
   var (machine, arm) = controller()
   machine.mark_firmware(0, Int.max_value())
-  machine.begin_fix()
+  machine.begin(new_weld())
   low = each(0, -1, Int.min_value())
-  expect machine.hold(arm, rom, [low]) == :unknown_address(low)
-  expect machine.hold(arm, Int.max_value(), []) == :unknown_address(Int.max_value())
+  expect hold(edit machine, arm, rom, [low]) == :unknown_address(low)
+  expect hold(edit machine, arm, Int.max_value(), []) == :unknown_address(Int.max_value())
   expect machine.checkpoint(arm, 0, [1, Int.max_value()]) == :switched
 }
 
@@ -117,12 +110,12 @@ test "a changed routine holds its task even if it's marked" {
   var (machine, arm) = controller()
   marks_first = each(false, true)
   if marks_first { machine.mark_firmware(0x1000, 0x100) }
-  machine.begin_fix()
+  machine.begin(new_weld())
   if not marks_first { machine.mark_firmware(0x1000, 0x100) }
-  expect machine.hold(arm, 0x1005, [0x1002]) == :inside("weld", 0x1005)
+  expect hold(edit machine, arm, 0x1005, [0x1002]) == :inside("weld", 0x1005)
   expect machine.checkpoint(arm, 0x1006, [0x1002]) == :switched
   machine.roll_back()
-  expect machine.hold(arm, 0x1002, [0x1006]) == :inside("weld", 0x1006)
+  expect hold(edit machine, arm, 0x1002, [0x1006]) == :inside("weld", 0x1006)
 }
 
 test "so does one that's loaded into a marked range" {
@@ -130,7 +123,7 @@ test "so does one that's loaded into a marked range" {
   machine.mark_rom()
   machine.load("shim", rom, [5, 5])
   machine.begin([Change { routine: "shim", code: [6, 6] }])
-  expect machine.hold(arm, rom + 1, []) == :inside("shim", rom + 1)
+  expect hold(edit machine, arm, rom + 1, []) == :inside("shim", rom + 1)
 }
 
 test "a task switches neither into nor out of a routine that a patch puts in a marked range" {
@@ -140,10 +133,10 @@ test "a task switches neither into nor out of a routine that a patch puts in a m
   machine.begin_entries([
     if name == "weld" { move(name, rom, [7, 7]) } else { add(name, rom, [7, 7]) },
   ])
-  expect machine.hold(arm, rom + 1, []) == :in_firmware(name, rom + 1)
+  expect hold(edit machine, arm, rom + 1, []) == :in_firmware(name, rom + 1)
   expect machine.checkpoint(arm, rom + 2, []) == :switched
   machine.roll_back()
-  expect machine.hold(arm, rom + 1, []) == :inside(name, rom + 1)
+  expect hold(edit machine, arm, rom + 1, []) == :inside(name, rom + 1)
   expect machine.checkpoint(arm, rom + 2, []) == :switched
 }
 
@@ -151,11 +144,11 @@ test "a removed routine's addresses only become firmware once the update is fini
   var (machine, arm) = controller()
   machine.mark_firmware(0x1004, 2)
   machine.begin_entries([:remove("weld")])
-  expect machine.hold(arm, 0x1005, []) == :inside("weld", 0x1005)
+  expect hold(edit machine, arm, 0x1005, []) == :inside("weld", 0x1005)
   expect machine.checkpoint(arm, 0x1002, []) == :switched
   if each(false, true) {
     machine.roll_back()
-    expect machine.hold(arm, 0x1005, []) == :in_firmware("weld", 0x1005)
+    expect hold(edit machine, arm, 0x1005, []) == :in_firmware("weld", 0x1005)
   } else {
     machine.confirm()
     _ = machine.finish()
@@ -170,7 +163,7 @@ fn Machine.told(self) -> List<Text> { @holdouts().map(holdout => "{holdout}") }
 test "the supervisor hears that a patch is in the way of a marked frame" {
   var (machine, arm) = controller()
   machine.begin_entries([add("clamp", rom, [7], spare: 255)])
-  expect machine.hold(arm, 0x1002, [0xf010]) == :unknown_address(61456)
+  expect hold(edit machine, arm, 0x1002, [0xf010]) == :unknown_address(61456)
   machine.mark_rom()
   expect machine.told() == ["arm has address 61456 on its stack, in no known routine"]
 
@@ -178,7 +171,7 @@ test "the supervisor hears that a patch is in the way of a marked frame" {
   expect machine.told() == ["arm is in firmware at address 61456, where the other view has clamp"]
   expect machine.checkpoint(arm, 0x1002, [0xf100]) == :held
   expect machine.told() == ["arm is in firmware at address 61696, where the other view has clamp"]
-  expect machine.hold(arm, 0xf020, [0x5000]) == :unknown_address(20480)
+  expect hold(edit machine, arm, 0xf020, [0x5000]) == :unknown_address(20480)
   expect machine.checkpoint(arm, 0x1002, []) == :switched
 }
 
@@ -187,7 +180,7 @@ test "and that the old code is, in a rollback" {
   machine.load("rom", rom, [0], spare: 255)
   machine.mark_rom()
   machine.begin_entries([:remove("rom")])
-  expect machine.hold(arm, 0x1002, [0xf010]) == :inside("rom", 61456)
+  expect hold(edit machine, arm, 0x1002, [0xf010]) == :inside("rom", 61456)
 
   belt = machine.spawn("belt")
   machine.roll_back()

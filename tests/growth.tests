@@ -1,6 +1,6 @@
 // Rounds of helpers that come and go. test/growth.sh compares the most memory that they hold.
 import livepatch { Entry, Machine, page_size }
-import ./plant { add, move }
+import ./helpers { add, move }
 
 const pages = 32
 

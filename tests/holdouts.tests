@@ -1,5 +1,6 @@
 import livepatch { Change, Holdout, UpdateError }
-import ./plant { main_loop, new_weld, paint, plant, weld }
+import ./helpers { new_weld }
+import ./plant { main_loop, paint, plant, weld }
 
 test "the supervisor sees who is holding up the update, and why" {
   var machine = plant()

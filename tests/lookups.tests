@@ -1,6 +1,7 @@
 // Finding routines as a task sees them.
 import livepatch { Machine, NoSuchTask, Room, TaskId }
-import ./plant { add, controller, move }
+import ./controller { controller }
+import ./helpers { add, move }
 
 // Expects the arm to find weld at `address`, by name and by address, and to read its code there.
 fn Machine.expect_weld(self, arm: TaskId, address: Int) {

@@ -1,6 +1,7 @@
 import livepatch { Fault, LoadError, Machine, MapError, NoSuchTask, Room, View }
 import tasks
-import ./plant { bytes_in, data, paint, plant, weld }
+import ./helpers { bytes_in }
+import ./plant { data, paint, plant, weld }
 
 test "a task reads code, and can't write it" {
   var machine = plant()

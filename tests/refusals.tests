@@ -1,6 +1,6 @@
 import livepatch { Change, Machine, MapError, PatchError, page_size }
 import tasks
-import ./plant { add, move }
+import ./helpers { add, move }
 
 test "a routine whose room runs into data is refused, however large that room is" {
   size = 1 << 30

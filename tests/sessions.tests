@@ -1,6 +1,7 @@
 // Runs of calls from start to end, with each answer and message as a user gets it.
 import livepatch { Change, Machine, Room }
-import ./plant { add, controller, new_weld }
+import ./controller { controller }
+import ./helpers { add, new_weld }
 
 // Returns the message that a call is refused with.
 fn refusal<E: Shown>(call: fn() fails E) -> Text {

@@ -1,5 +1,6 @@
 import livepatch { Change, LoadError, NoSuchTask, PatchError }
-import ./plant { bytes_in, data, main_loop, new_weld, paint, plant, weld }
+import ./helpers { bytes_in, new_weld }
+import ./plant { data, main_loop, paint, plant, weld }
 
 test "each task sees the old code until it reports a clear stack" {
   var machine = plant()

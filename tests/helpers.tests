@@ -1,0 +1,24 @@
+// What the tests share, whichever machine they use. It sees only what a user of the package does.
+import livepatch { Change, Entry, Machine, Placement, Reason, TaskId, View }
+
+pub fn new_weld() -> List<Change> { [Change { routine: "weld", code: [9, 9] }] }
+
+pub fn add(routine: Str, address: Int, code: [u8], spare: Size = 0) -> Entry {
+  :add(Placement { routine, address, code, spare })
+}
+
+pub fn move(routine: Str, address: Int, code: [u8], spare: Size = 0) -> Entry {
+  :move(Placement { routine, address, code, spare })
+}
+
+pub fn bytes_in(machine: Machine, view: View, address: Int, size: Size) -> List<u8> {
+  var bytes = List.filled(size, u8(0))
+  machine.inspect(view, address, edit bytes)
+  bytes
+}
+
+// Reports a stack that has to hold the only task, and returns why it does.
+pub fn hold(edit machine: Machine, arm: TaskId, pc: Int, returns: [Int]) -> Reason {
+  expect machine.checkpoint(arm, pc, returns) == :held
+  machine.holdouts()[0].reason
+}
