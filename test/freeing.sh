@@ -2,6 +2,6 @@
 # Checks that finished updates give their memory back. On Linux a program starts with the peak
 # memory of the process that it replaces, so it's run in a child of this small shell.
 set -e
-stet build bench/freeing.stet -o tmp/freeing
+stet build tests/peak/freeing.stet -o tmp/freeing
 tmp/freeing &
 wait $!

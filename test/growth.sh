@@ -23,7 +23,7 @@ for kept in nothing one few many; do
 done
 
 # As in freeing.sh, each run is in a child of this small shell, so that it starts with a low peak.
-stet build bench/growth.stet -o tmp/growth
+stet build tests/peak/growth.stet -o tmp/growth
 for run in "empty" "full 16" "full 1"; do
   tmp/growth $run &
   wait $!

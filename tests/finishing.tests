@@ -1,8 +1,9 @@
 import bytes
-import livepatch { Change, Entry, Holdout, Machine, TaskId, UpdateError, View, page_size }
+import livepatch { Change, Holdout, Machine, UpdateError, View, page_size }
 import ./controller { controller }
 import ./helpers { add, bytes_in, new_weld }
 import ./plant { main_loop, paint, plant, weld }
+import ./supervisor { update }
 
 test "old pages outlast the last task until the patch is confirmed" {
   var machine = plant()
@@ -116,22 +117,14 @@ test "a machine holds the old pages until finish, and not after" {
   }
 }
 
-fn Machine.update(edit self, arm: TaskId, patch: [Entry], keeps_patch: Bool = true) {
-  @begin_entries(patch)
-  expect @checkpoint(arm, 0x1002, []) == :switched
-  if keeps_patch { @confirm() } else { @roll_back() }
-  _ = @checkpoint(arm, 0x1002, [])
-  _ = @finish()
-}
-
 test "a machine that keeps adding and removing routines doesn't keep growing" {
   set_time_limit(120s)
   var (machine, arm) = controller()
   var early = 0
   for round in 0..100_000 {
     if round == 100 { early = bytes_held(machine) }
-    machine.update(arm, [add("helper {round}", 0x4000, [7])])
-    machine.update(arm, [:remove("helper {round}")])
+    update(edit machine, [add("helper {round}", 0x4000, [7])], arm: arm)
+    update(edit machine, [:remove("helper {round}")], arm: arm)
   }
 
   expect machine.pages_in_use() == 2 and bytes_held(machine) <= early
@@ -147,8 +140,12 @@ test "a page that has lost its routines keeps nothing but its place in the index
   var early = 0
   for n in 2..1000 {
     if n == 10 { early = bytes_held(machine) }
-    machine.update(arm, [add("helper", (if climbs { n } else { 1001 - n }) * page_size, [7])])
-    machine.update(arm, [:remove("helper")])
+    update(
+      edit machine,
+      [add("helper", (if climbs { n } else { 1001 - n }) * page_size, [7])],
+      arm: arm,
+    )
+    update(edit machine, [:remove("helper")], arm: arm)
   }
 
   expect bytes_held(machine) <= early + if climbs { 2 * 24 * 1000 } else { 0 }
@@ -156,9 +153,9 @@ test "a page that has lost its routines keeps nothing but its place in the index
 
 test "a large patch that's rolled back holds no memory afterwards" {
   var (machine, arm) = controller()
-  machine.update(arm, [add("first", 0x4000, [7])], keeps_patch: false)
+  update(edit machine, [add("first", 0x4000, [7])], keeps_patch: false, arm: arm)
   before = bytes_held(machine)
   patch = List.filled_by(0x7000, n => add("helper {n}", 0x9000 + n, [7]))
-  machine.update(arm, patch, keeps_patch: false)
+  update(edit machine, patch, keeps_patch: false, arm: arm)
   expect pages_held(machine) == before / page_size
 }

@@ -1,6 +1,7 @@
 // Rounds of helpers that come and go. test/growth.sh compares the most memory that they hold.
 import livepatch { Entry, Machine, page_size }
 import ./helpers { add, move }
+import ./supervisor { update }
 
 const pages = 32
 
@@ -15,30 +16,23 @@ table Kept | count: Int {
 // How the helpers leave their page.
 type Exit = removed | removed_one_by_one | moved_away | merged | rolled_back
 
-fn Machine.update(edit self, patch: [Entry]) {
-  @begin_entries(patch)
-  @confirm()
-  _ = @finish()
-}
-
 // Puts helpers on a page after the routines that it keeps, and has them leave again.
 fn Machine.visit(edit self, address: Int, exit: Exit) {
   names = List.filled_by(200, n => "helper {n}")
-  @begin_entries(List.filled_by(names.size, n => add(names[n], address + n, [7])))
-  if exit is :rolled_back { @roll_back() } else { @confirm() }
-  _ = @finish()
+  additions = List.filled_by(names.size, n => add(names[n], address + n, [7]))
+  update(edit self, additions, keeps_patch: exit is not :rolled_back)
 
   removals = names.map(name => Entry.remove(name))
   match exit {
-    :removed => @update(removals)
-    :removed_one_by_one => for removal in removals { @update([removal]) }
+    :removed => update(edit self, removals)
+    :removed_one_by_one => for removal in removals { update(edit self, [removal]) }
     :moved_away => {
-      @update(List.filled_by(names.size, n => move(names[n], pages * page_size + n, [7])))
-      @update(removals)
+      update(edit self, List.filled_by(names.size, n => move(names[n], pages * page_size + n, [7])))
+      update(edit self, removals)
     }
     :merged => {
-      @update(removals + [add("merged", address, [7], spare: names.size - 1)])
-      @update([:remove("merged")])
+      update(edit self, removals + [add("merged", address, [7], spare: names.size - 1)])
+      update(edit self, [:remove("merged")])
     }
     :rolled_back => {}
   }

@@ -3,27 +3,17 @@
 // Several machines are patched in turn, and all stay alive. If each update's pages are freed, the
 // next one reuses them, and the peak stays where the first update left it.
 import livepatch { Change, Machine }
-import unix { Process }
+import ../supervisor { conclude }
+import ./process { peak_bytes }
 
 const code_size = 8 << 20
 const machine_count = 8
 const rounds = 10
 
-fn peak_bytes() -> Int {
-  :ok(_, _, peak) = Process.resource_usage() else panic("the peak memory can't be read")
-  peak
-}
-
 fn loaded_machine() -> Machine {
   var machine = Machine.new(code_size)
   machine.load("all", 0, [255], spare: code_size - 1)
   machine
-}
-
-fn update(edit machine: Machine, patch: [Change], keeps_patch: Bool) {
-  machine.begin(patch)
-  if keeps_patch { machine.confirm() } else { machine.roll_back() }
-  _ = machine.finish()
 }
 
 fn main() -> u8 {
@@ -35,7 +25,8 @@ fn main() -> u8 {
   for round in 0..rounds {
     patch[0].code.fill(u8(round + 1))
     for edit machine in machines {
-      update(edit machine, patch, keeps_patch: round % 2 == 0)
+      machine.begin(patch)
+      conclude(edit machine, keeps_patch: round % 2 == 0)
       if after_first == 0 { after_first = peak_bytes() }
     }
   }

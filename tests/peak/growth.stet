@@ -1,20 +1,10 @@
 // Fails if adding and removing routines makes a machine grow, going by the operating system's count
 // of this process. That's a peak, so each run needs a process of its own.
-import livepatch { Entry, Machine, Placement, page_size }
-import unix { Process }
+import livepatch { Machine, Placement, page_size }
+import ../supervisor { update }
+import ./process { peak_bytes }
 
 const megabyte = 1_000_000
-
-fn peak_bytes() -> Int {
-  :ok(_, _, peak) = Process.resource_usage() else panic("the peak memory can't be read")
-  peak
-}
-
-fn update(edit machine: Machine, patch: [Entry]) {
-  machine.begin_entries(patch)
-  machine.confirm()
-  _ = machine.finish()
-}
 
 // Adds `count` helpers, end to end from `address`, and then removes them. Last first is quickest.
 fn add_and_remove(edit machine: Machine, address: Int, count: Int, size: Size) {
