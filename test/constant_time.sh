@@ -1,22 +1,13 @@
 #!/bin/sh
-# Fails if a checkpoint does more work on a large machine than on a small one. `stet eval --cost`
-# counts work and doesn't time it, so a busy computer makes no difference. The first switch and the
-# last are counted alone, since an average would hide one that's slow.
+# Fails if a checkpoint does more work on a large machine than on a small one. The first switch and
+# the last are counted alone, since an average would hide one that's slow.
 set -e
+. test/cost.sh
 small=100
 large=4000
 
-# Prints the work of a call. It fails unless that ran to its end.
-work_of() {
-  report=$(stet eval tests/constant_time.tests --cost "$1")
-  case $report in
-    *") => ok"*) echo "$report" | sed -n 's/.*cost: \([0-9]*\) units of work.*/\1/p' | grep . ;;
-    *) echo "$report" >&2; return 1 ;;
-  esac
-}
-
 # Prints the work of an update up to the end of a phase.
-work_until() { work_of "run_until(:$1, $2, $3)"; }
+work_until() { work_of tests/constant_time.tests "run_until(:$1, $2, $3)"; }
 
 # Prints how many checkpoints a phase has, on a machine of some size.
 checkpoints_in() {

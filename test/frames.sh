@@ -1,22 +1,14 @@
 #!/bin/sh
 # Fails if reading a stack takes more work than it should, for its depth, the routines on its pages
-# or the size of the patch. It counts work as constant_time.sh does.
+# or the size of the patch.
 set -e
-
-# Prints the work of a call. It fails unless that ran to its end.
-work_of() {
-  report=$(stet eval tests/constant_time.tests --cost "$1")
-  case $report in
-    *") => ok"*) echo "$report" | sed -n 's/.*cost: \([0-9]*\) units of work.*/\1/p' | grep . ;;
-    *) echo "$report" >&2; return 1 ;;
-  esac
-}
+. test/cost.sh
 
 # Prints the work of the checkpoint that a function makes if its last argument is true, given the
 # function and its other arguments.
 work_of_report() {
-  without=$(work_of "$1($2, false)")
-  with=$(work_of "$1($2, true)")
+  without=$(work_of tests/frames.tests "$1($2, false)")
+  with=$(work_of tests/frames.tests "$1($2, true)")
   echo $((with - without))
 }
 

@@ -1,22 +1,13 @@
 #!/bin/sh
 # Checks that adding and removing routines doesn't make a machine grow, whichever pages they're on.
 set -e
-
-# Prints the most heap memory that a call held, spare capacity included. It fails unless that ran to
-# its end.
-heap_of() {
-  report=$(stet eval tests/growth.tests --cost "$1")
-  case $report in
-    *") => ok"*) echo "$report" | sed -n 's/.* \([0-9]*\) bytes of heap at most.*/\1/p' | grep . ;;
-    *) echo "$report" >&2; return 1 ;;
-  esac
-}
+. test/cost.sh
 
 # Visiting every page may take no more than visiting just one.
 for kept in nothing one few many; do
   for exit in removed removed_one_by_one moved_away merged rolled_back; do
-    first=$(heap_of "churn(:$kept, :$exit, 1)")
-    all=$(heap_of "churn(:$kept, :$exit, pages)")
+    first=$(heap_of tests/growth.tests "churn(:$kept, :$exit, 1)")
+    all=$(heap_of tests/growth.tests "churn(:$kept, :$exit, pages)")
     echo "$kept kept, helpers $exit: $first bytes for one page, and $all for all"
     if [ $all -gt $first ]; then echo "The machine grew."; exit 1; fi
   done

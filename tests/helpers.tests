@@ -1,5 +1,5 @@
 // What the tests share, whichever machine they use. It sees only what a user of the package does.
-import livepatch { Change, Entry, Machine, Placement, Reason, TaskId, View }
+import livepatch { Change, Entry, Machine, Outcome, Placement, Reason, TaskId, View }
 
 pub fn new_weld() -> List<Change> { [Change { routine: "weld", code: [9, 9] }] }
 
@@ -15,6 +15,17 @@ pub fn bytes_in(machine: Machine, view: View, address: Int, size: Size) -> List<
   var bytes = List.filled(size, u8(0))
   machine.inspect(view, address, edit bytes)
   bytes
+}
+
+// Reports the same stack for each task, and expects the same outcome.
+pub fn check_in(
+  edit machine: Machine,
+  tasks: [TaskId],
+  pc: Int,
+  returns: [Int],
+  expected: Outcome,
+) {
+  for task in tasks { expect machine.checkpoint(task, pc, returns) == expected }
 }
 
 // Reports a stack that has to hold the only task, and returns why it does.
