@@ -1,9 +1,7 @@
-import bytes
-import livepatch { Change, Holdout, Machine, UpdateError, View, page_size }
-import ./controller { controller }
-import ./helpers { add, bytes_in, new_weld }
+// Deciding on an update and finishing it.
+import livepatch { Change, Holdout, UpdateError, View, page_size }
+import ./helpers { bytes_in, new_weld, pages_held }
 import ./plant { main_loop, paint, plant, weld }
-import ./supervisor { update }
 
 test "old pages outlast the last task until the patch is confirmed" {
   var machine = plant()
@@ -93,14 +91,6 @@ test "the next update starts from the last, and forgets what that changed" {
   expect machine.read_u8(task, weld) == 9 and machine.read_u8(task, paint) == 8
 }
 
-// Unlike `pages_in_use`, this counts what the machine holds outside the page table too. It leaves
-// out spare capacity, which test/growth.sh counts.
-fn bytes_held(machine: Machine) -> Int {
-  bytes.memory_size(machine) else panic("a machine can be measured")
-}
-
-fn pages_held(machine: Machine) -> Int { bytes_held(machine) / page_size }
-
 test "a machine holds the old pages until finish, and not after" {
   var machine = plant()
   machine.load("long", 0x2000, [4], spare: 2 * page_size - 1)
@@ -115,47 +105,4 @@ test "a machine holds the old pages until finish, and not after" {
     _ = machine.finish()
     expect pages_held(machine) == before
   }
-}
-
-test "a machine that keeps adding and removing routines doesn't keep growing" {
-  set_time_limit(120s)
-  var (machine, arm) = controller()
-  var early = 0
-  for round in 0..100_000 {
-    if round == 100 { early = bytes_held(machine) }
-    update(edit machine, [add("helper {round}", 0x4000, [7])], arm: arm)
-    update(edit machine, [:remove("helper {round}")], arm: arm)
-  }
-
-  expect machine.pages_in_use() == 2 and bytes_held(machine) <= early
-}
-
-// The index of routines keeps 24 bytes for each page up to the highest that has had code, and a
-// list may reserve as much again. So that's all that a helper can leave behind as it climbs.
-test "a page that has lost its routines keeps nothing but its place in the index" {
-  var machine = Machine.new(1000 * page_size)
-  machine.load("main", 0x1000, [1, 1, 1, 1])
-  arm = machine.spawn("arm")
-  climbs = each(false, true)
-  var early = 0
-  for n in 2..1000 {
-    if n == 10 { early = bytes_held(machine) }
-    update(
-      edit machine,
-      [add("helper", (if climbs { n } else { 1001 - n }) * page_size, [7])],
-      arm: arm,
-    )
-    update(edit machine, [:remove("helper")], arm: arm)
-  }
-
-  expect bytes_held(machine) <= early + if climbs { 2 * 24 * 1000 } else { 0 }
-}
-
-test "a large patch that's rolled back holds no memory afterwards" {
-  var (machine, arm) = controller()
-  update(edit machine, [add("first", 0x4000, [7])], keeps_patch: false, arm: arm)
-  before = bytes_held(machine)
-  patch = List.filled_by(0x7000, n => add("helper {n}", 0x9000 + n, [7]))
-  update(edit machine, patch, keeps_patch: false, arm: arm)
-  expect pages_held(machine) == before / page_size
 }

@@ -1,7 +1,53 @@
-// Rounds of helpers that come and go. test/growth.sh compares the most memory that they hold.
+// A machine doesn't keep growing as routines come and go.
 import livepatch { Entry, Machine, page_size }
-import ./helpers { add, move }
+import ./controller { controller }
+import ./helpers { add, bytes_held, move, pages_held }
 import ./supervisor { update }
+
+test "a machine that keeps adding and removing routines doesn't keep growing" {
+  set_time_limit(120s)
+  var (machine, arm) = controller()
+  var early = 0
+  for round in 0..100_000 {
+    if round == 100 { early = bytes_held(machine) }
+    update(edit machine, [add("helper {round}", 0x4000, [7])], arm: arm)
+    update(edit machine, [:remove("helper {round}")], arm: arm)
+  }
+
+  expect machine.pages_in_use() == 2 and bytes_held(machine) <= early
+}
+
+// The index of routines keeps 24 bytes for each page up to the highest that has had code, and a
+// list may reserve as much again. So that's all that a helper can leave behind as it climbs.
+test "a page that has lost its routines keeps nothing but its place in the index" {
+  var machine = Machine.new(1000 * page_size)
+  machine.load("main", 0x1000, [1, 1, 1, 1])
+  arm = machine.spawn("arm")
+  climbs = each(false, true)
+  var early = 0
+  for n in 2..1000 {
+    if n == 10 { early = bytes_held(machine) }
+    update(
+      edit machine,
+      [add("helper", (if climbs { n } else { 1001 - n }) * page_size, [7])],
+      arm: arm,
+    )
+    update(edit machine, [:remove("helper")], arm: arm)
+  }
+
+  expect bytes_held(machine) <= early + if climbs { 2 * 24 * 1000 } else { 0 }
+}
+
+test "a large patch that's rolled back holds no memory afterwards" {
+  var (machine, arm) = controller()
+  update(edit machine, [add("first", 0x4000, [7])], keeps_patch: false, arm: arm)
+  before = bytes_held(machine)
+  patch = List.filled_by(0x7000, n => add("helper {n}", 0x9000 + n, [7]))
+  update(edit machine, patch, keeps_patch: false, arm: arm)
+  expect pages_held(machine) == before / page_size
+}
+
+// The rest of this file is for test/growth.sh, which compares the most memory that `churn` holds.
 
 const pages = 32
 
