@@ -36,7 +36,7 @@ test "a footprint agrees with a list of ranges" (steps: List<(Bound, Bound)?>) {
   }
 }
 
-test "it has no address below 0, or past its table" {
+test "a footprint has no address below 0, or past its table" {
   var footprint = Footprint.new()
   footprint.add(Room { address: 0, size: page_size })
   expect footprint.has(0) and footprint.has(page_size - 1)

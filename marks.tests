@@ -1,10 +1,10 @@
-test "ranges may touch and overlap, in any order" {
+test "marked ranges may touch and overlap, in any order" {
   var marks = Marks.new()
   for (address, size) in [(8, 2), (2, 3), (5, 1), (3, 1), (8, 2)] { marks.add(address, size) }
   for at in -2..12 { expect marks.has(at) == (at is 2..=5 | 8 | 9) }
 }
 
-test "a range may end past the largest Int, and doesn't wrap around" {
+test "a marked range may end past the largest Int, and doesn't wrap around" {
   var marks = Marks.new()
   top = Int.max_value()
   marks.add(top - 1, top)

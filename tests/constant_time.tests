@@ -70,6 +70,6 @@ fn run_until(last: Phase, stage: Stage, kind: Kind, size: Size) {
   }
 }
 
-test "each phase has the outcomes that it's named for" {
+test "the checkpoints in each phase of an update have the outcomes that it's named for" {
   run_until(:settle_all, each(Stage.trial, :confirmed, :rolling_back), each(Kind.all), 8)
 }

@@ -20,7 +20,7 @@ test "a mark frees a task that's stuck, from its next checkpoint" {
   expect machine.read_u8(arm, 0x1004) == 9
 }
 
-test "a checkpoint goes by the rest of the stack" {
+test "a checkpoint with a frame in firmware goes by the rest of the stack" {
   var (machine, arm) = controller()
   machine.mark_rom()
   machine.begin(new_weld())
@@ -37,7 +37,7 @@ test "an arm that was interrupted in weld is held, and one that was interrupted 
   expect machine.checkpoint(arm, 0x1001, [0x1003, 0xffff_fff9]) == :switched
 }
 
-test "a return address belongs to the range that has the byte before it" {
+test "a return address belongs to the marked range that has the byte before it" {
   var (machine, arm) = controller()
   machine.mark_rom()
   machine.begin(new_weld())
@@ -48,7 +48,7 @@ test "a return address belongs to the range that has the byte before it" {
   expect machine.checkpoint(arm, 0xf0ff, [0xf001, 0xf100]) == :switched
 }
 
-test "an address that isn't marked still holds its task" {
+test "a frame in no routine and no marked range holds its task" {
   var (machine, arm) = controller()
   machine.mark_rom()
   machine.begin(new_weld())
@@ -66,7 +66,7 @@ test "a mark counts in a rollback, and in later updates" {
   expect machine.checkpoint(arm, rom, []) == :switched
 }
 
-test "ranges may overlap, be on data or leave the machine, and they map nothing" {
+test "marked ranges may overlap, be on data or leave the machine, and they map nothing" {
   var (machine, arm) = controller()
   machine.mark_rom()
   machine.mark_firmware(0xf0c0, 0x80)
@@ -87,7 +87,7 @@ test "marking takes no memory for the range's size" {
   })
 }
 
-test "a range that's empty or starts below 0 is refused" {
+test "a mark that's empty or starts below 0 is refused" {
   var (machine, arm) = controller()
   expect machine.mark_firmware(rom, 0) fails MarkError.empty
   expect machine.mark_firmware(-1, 2) fails MarkError.negative_address
@@ -96,7 +96,7 @@ test "a range that's empty or starts below 0 is refused" {
   expect hold(edit machine, arm, 0, []) == :unknown_address(0)
 }
 
-test "the largest range has no address below 0" {
+test "the largest mark has no address below 0" {
   var (machine, arm) = controller()
   machine.mark_firmware(0, Int.max_value())
   machine.begin(new_weld())
@@ -118,7 +118,7 @@ test "a changed routine holds its task even if it's marked" {
   expect hold(edit machine, arm, 0x1002, [0x1006]) == :inside("weld", 0x1006)
 }
 
-test "so does one that's loaded into a marked range" {
+test "a changed routine holds its task even if it was loaded into a marked range" {
   var (machine, arm) = controller()
   machine.mark_rom()
   machine.load("shim", rom, [5, 5])
@@ -175,7 +175,7 @@ test "the supervisor hears that a patch is in the way of a marked frame" {
   expect machine.checkpoint(arm, 0x1002, []) == :switched
 }
 
-test "and that the old code is, in a rollback" {
+test "the supervisor hears that the old code is in the way of a marked frame, in a rollback" {
   var (machine, arm) = controller()
   machine.load("rom", rom, [0], spare: 255)
   machine.mark_rom()

@@ -100,4 +100,6 @@ fn churn(kept: Kept, exit: Exit, rounds: Int) {
   expect machine.pages_in_use() == before
 }
 
-test "the rounds end with the pages that they began with" { churn(:few, each(Exit.all), 2) }
+test "helpers that come and go leave as many pages in use as before" {
+  churn(:few, each(Exit.all), 2)
+}

@@ -30,7 +30,7 @@ test "the supervisor sees who is holding up the update, and why" {
   ]
 }
 
-test "the reason is the outermost changed routine at the latest checkpoint" {
+test "a holdout's reason is the outermost changed routine at the latest checkpoint" {
   var machine = plant()
   task = machine.spawn("arm")
   machine.begin(new_weld() + [Change { routine: "paint", code: [8] }])

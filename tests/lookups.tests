@@ -39,7 +39,7 @@ test "a task's lookups change when it switches, and not when its view is renamed
   machine.expect_weld(arm, 0x2000)
 }
 
-test "a task that has exited is refused, even once another has taken its place" {
+test "a lookup for a task that has exited is refused, even once another has taken its place" {
   var (machine, arm) = controller()
   machine.exit(arm)
   if each(false, true) { _ = machine.spawn("belt") }

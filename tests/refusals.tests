@@ -43,7 +43,7 @@ test "no refusal takes memory for the size that was asked for" (a: Region, b: Re
   })
 }
 
-test "nor does a large room that's fine, in a patch that's refused for another entry" {
+test "a patch that's refused for one entry takes no memory for another's large room" {
   tasks.isolated(limits: tasks.Limits { memory: region / 2 }, () => {
     var machine = machine_with(:routine, 0)
     large = move("old", region, [1], spare: 14 * region)
@@ -52,7 +52,7 @@ test "nor does a large room that's fine, in a patch that's refused for another e
   })
 }
 
-test "nor does a large room that's the same as before" {
+test "a patch that leaves a large room as it was is refused without copying it" {
   tasks.isolated(limits: tasks.Limits { memory: 3 * region / 2 }, () => {
     var machine = Machine.new(region)
     machine.begin_entries([add("large", 0, [1], spare: region - 1)])
