@@ -1,9 +1,15 @@
 # livepatch
-Patches the code of a simulated machine while its tasks keep running.
+This package lets you patch the code of a simulated machine while its tasks keep running. It's for an interpreter or a simulator that can't afford to stop, such as one for an assembly line's controller. Your program runs the code, and reads and writes memory through a `Machine`.
 
-A `Machine` has paged memory and two views of it, which hold the old and the patched code at the same addresses. A patch may replace, add, move and remove routines. Only the code pages that it changes are copied, and all data is shared. Each task reports its call stack at checkpoints, and switches views at the first one where it's outside every changed routine. The package doesn't run code. That's the job of your interpreter or simulator, which reads and writes through it.
+During an update, the machine has two views of its memory. The *base* view has the old code, the *patched* view has the new code, and they share all data. Each task reports its call stack at *checkpoints*, and switches views at the first one where it's outside every changed routine.
 
-Add it with `stet add PATH/TO/THIS/FOLDER plant/livepatch`, and then:
+## Run an update
+Add the package with `stet add PATH/TO/THIS/FOLDER plant/livepatch`. Load your routines, map your data and spawn your tasks. Each routine gets a *room*, which is its code followed by any spare zeros that a patch may grow it into. An update then takes four steps.
+
+1. Call `begin` with the new code, which has to fit its routine's room. The rest of the room becomes zeros. No task sees the patch yet.
+2. Call `checkpoint` for each task as it runs. Give the address of its next instruction, and then its return addresses, outermost first. The answer is `:switched`, `:held`, or `:settled` if it had no need to switch. `holdouts` lists the tasks that have yet to switch, and says why.
+3. Call `confirm` to keep the patch, or `roll_back` to reject it. You needn't wait for the tasks, but the decision is final. After a rollback, tasks switch back by the same rule.
+4. Call `finish` once there are no holdouts. It frees the code that was given up, and allows the next update.
 
 ```stet
 import plant/livepatch { Change, Machine }
@@ -18,11 +24,12 @@ fn main() {
   machine.begin([Change { routine: "weld", code: [9, 9, 9] }])
 
   // The arm is at 0x1101 in weld, and will return to 0x1002 in main_loop.
-  _ = machine.checkpoint(arm, 0x1101, [0x1002])
-  Console.print("{machine.holdouts()[0]}")         // arm is inside weld, at address 4353
+  Console.print("{machine.checkpoint(arm, 0x1101, [0x1002])}")  // held
+  Console.print("{machine.holdouts()[0]}")  // arm is inside weld, at address 4353
   Console.print("{machine.read_u8(arm, 0x1100)}")  // 2
 
-  _ = machine.checkpoint(arm, 0x1002, [])          // It has returned, so it switches.
+  // It has returned from weld, so it switches to the new code.
+  Console.print("{machine.checkpoint(arm, 0x1002, [])}")  // switched
   Console.print("{machine.read_u8(arm, 0x1100)}")  // 9
 
   machine.confirm()
@@ -30,12 +37,10 @@ fn main() {
 }
 ```
 
-demo/main.stet is a longer example, in which three robot arms run a small program and one jams in the routine that's being patched. Build and run it with `stet build demo/main.stet -o tmp/demo && tmp/demo`.
+In demo/main.stet, three robot arms run a small program, and one jams in the routine that's being patched. Run it with `stet run demo/main.stet`.
 
 ## A fix that outgrows its room
-`begin_entries` takes any mix of `:change`, `:add`, `:move` and `:remove`, in any order. The layout is judged as the patched view will have it, so a room may use addresses that the same patch vacates. A move to a routine's present address resizes it.
-
-**Fixing calls and stored pointers to a moved or removed routine is your job.** The machine doesn't know what its bytes mean. Put each caller's new code in the same patch, or have your interpreter find routines with `room_seen_by`, which answers for the code that a task reads. Data is shared, so a pointer that's stored there can't be right for both views. Store something that you can look up instead, such as a name's number. A caller that you patch counts as changed, so its tasks wait until they've left it too.
+`begin_entries` can also add, move and remove routines. The entries may come in any order, and a room may use addresses that the same patch vacates. To resize a routine, move it to its present address.
 
 ```stet
 import plant/livepatch { Change, Machine, Placement }
@@ -64,14 +69,10 @@ fn main() {
 }
 ```
 
-**A view's name only holds until the update is finished.** `finish` renames the tasks' view to `:base`, and the next update gives `:patched` to other code. So don't look a routine up for a task by passing its `view` to `room_of` or `routine_at`: another thread may finish the update and begin the next in between. `room_seen_by` and `routine_seen_by` take one step, and their answers hold until that task switches or exits, or a routine is loaded.
+A patch is *valid* if it changes something, lists no name twice, adds only new names and otherwise uses existing ones. Code in place has to fit, and each new room has to be at least a byte, inside the machine and off the data pages. No two rooms may overlap afterwards. A patch that isn't valid is refused whole, and so is any patch during an update.
 
-A view maps a code page exactly when one of its routines' rooms touches it, and has zeros there outside every room. So an address can fault in just one view.
-
-## Frames that aren't the program's
-A frame that's in no routine holds its task, since the stack could be hiding a changed routine. But real stacks have calls into the boot ROM, stubs in RAM, and the processor's marker for an interrupt's return. Mark those addresses as firmware, and a checkpoint goes by the rest of the stack, in a rollback too.
-
-**Report the whole stack, including the frames that were interrupted.** A marker doesn't stand for them. If you leave them out, a task can switch, and then resume in the middle of the new code.
+## Frames in firmware
+A frame that's in no routine holds its task, since the stack could be hiding a changed routine. But real stacks have calls into the boot ROM, and the processor's marker for an interrupt's return. Mark those addresses as firmware, and a frame there no longer holds its task.
 
 ```stet
 import plant/livepatch { Change, Machine }
@@ -95,94 +96,71 @@ fn main() {
 }
 ```
 
-- As with routines, a return address belongs to the range that has the byte before it. So a mark of one byte at 0xFFFFFFF9 wouldn't cover that marker.
-- A range needn't be whole pages. It may be on data, or partly or wholly outside the machine, and may touch or overlap others. It lasts as long as the machine.
-- You can mark during an update. That counts from each task's next checkpoint, so a holdout keeps its reason until it reports again.
-- Marking maps nothing, and adds no routine for `room_of` or `routine_at` to find.
-- **A mark makes no difference at an address that a routine has in either view.** A changed routine still holds its task. So does a firmware frame that the switch would leave in the middle of a routine, such as one that the patch adds there. No patch is refused for that, but the task's reason is `:in_firmware`, as in "arm is in firmware at address 61456, where the other view has clamp". If that frame will never return, roll the patch back, which you can't do once you've confirmed it. In a rollback, the routine that it names is the old code's.
+You can mark at any time. A mark counts from each task's next checkpoint, and lasts as long as the machine. Its range needn't be whole pages or inside the machine, and may overlap data or other marks.
 
-## The calls
+## What you have to get right
+The machine can't detect the first four of these mistakes, and each can put new code under a task that's partway through the old.
+
+- **Report the whole stack.** An interrupt's marker doesn't stand for the frames that were interrupted, so report those too. If a task is asleep, call `checkpoint` on its behalf.
+- **Add 1 to the address where an interrupted frame will resume.** A return address belongs to the routine or the mark that has the byte before it. For the same reason, a mark of one byte at 0xFFFFFFF9 wouldn't cover the marker above.
+- **Start a new task with an empty stack.** During an update, it starts in the view that the others are moving to. So don't give it a copy of another's stack, as `fork` would.
+- **Use a task's id only with the machine that made it,** or a later copy of that machine. Another machine's id isn't refused if a task here has the same one.
+- **Fix every call and stored pointer to a routine that you move or remove.** Put each caller's new code in the same patch, or have your interpreter find routines with `room_seen_by`. A caller that you patch counts as changed, so it holds its tasks too. Data is shared, so a stored pointer can't be right for both views. Store something that you can look up instead.
+- **Look a routine up for a task with `room_seen_by` or `routine_seen_by`.** Don't pass the task's `view` to `room_of` or `routine_at`. `finish` renames that view to `:base`, and the next update gives `:patched` to other code, perhaps on another thread between your two calls.
+- **Drop any code that you've cached for a task when it switches.** An address may also be mapped in just one view.
+- **Don't expect a mark to excuse a routine.** It makes no difference at an address that a routine has in either view. A patch that puts a routine over a firmware frame is accepted, but holds that task, with the reason `:in_firmware`. If the frame will never return, roll the patch back, which you can't do once you've confirmed it.
+- **Put the machine behind a `locked port` to share it between threads,** as tests/cores.tests does.
+
+## The other calls
+`stet doc plant/livepatch -v` describes every call and its errors.
+
 | Call | What it does |
 |-|-|
-| `Machine.new(size)` | Makes a machine with addresses from 0 up to `size`. Pages have 4,096 bytes. |
-| `map_data(address, size)` | Maps whole pages of zeros, at any time, where neither view has code. |
-| `load(name, address, code, spare)` | Adds a routine, when there's no update. Code is read-only to tasks. |
-| `spawn(name)`, `exit(task)`, `view(task)` | Add a task, remove it, and say whether it's in the `:base` or the `:patched` view. That name only holds until `finish`. |
-| `read`, `write`, `read_u8`, `write_u8`, and the same for `u32` and `u64` | Reach memory as a task does. Numbers are little-endian. |
-| `inspect(view, address, edit into)` | Reads either view without being a task. |
-| `room_seen_by(task, name)`, `routine_seen_by(task, address)` | Give a routine's address and room, and the name of the routine that has an address, as a task sees them. Either may be none. Like a read, they fail with `NoSuchTask` if it has exited. |
-| `room_of(view, name)`, `routine_at(view, address)` | Give the same for a view, without being a task. |
-| `mark_firmware(address, size)` | Marks a range whose frames don't hold their task, at any time. It fails with a `MarkError` if the size is under 1 or the address is below 0. |
-| `begin(patch)` | Prepares the patched view, from new code in place for some routines. It fails with a `PatchError`. |
-| `begin_entries(patch)` | The same, for a patch that may also add, move and remove routines. It can fail with a `PlacementError` too. |
-| `checkpoint(task, pc, return_addresses)` | Reports a stack, outermost call first. Returns `:settled`, `:switched` or `:held`. |
-| `holdouts()`, `holdout_count()` | Who has yet to switch. Each has reached no checkpoint, is inside a changed routine, has an unmarked address on its stack that's in no routine, or is in firmware where only the other view has a routine. A stack is read by its task's own view. |
-| `confirm()`, `roll_back()` | Decide for or against the patch, at any point and for good. After `roll_back`, tasks switch back by the same rule. |
-| `finish()` | Releases the pages, names and addresses that only the abandoned view had, returns how far the pages in use fell, and allows the next update. It's refused until there's a decision and no holdout. |
-| `stage`, `pages_in_use()` | Where the update stands, and how many pages are allocated. |
-
-The machine takes a task's word for its stack, so report all of it. For a task that's asleep, call `checkpoint` on its behalf. To share a machine between threads, put it behind a `locked port`, as tests/cores.tests does.
-
-The machine can't tell when you get these wrong, and each can put new code under a task that's partway through the old:
-- **Interrupts.** A return address stands for the call just before it. So for a frame that was interrupted, report one more than the address where it will resume. A marker doesn't stand for the frames that were interrupted, so report those too.
-- **New tasks.** `spawn` assumes an empty stack. During an update, start the task at the top of a routine, and don't give it a copy of another's stack, as `fork` would.
-- **Several machines.** Only pass a machine the ids that it made. Another machine's id isn't refused if a task here has the same one.
+| `Machine.new(size)` | It makes a machine with addresses from 0 up to `size`, rounded up to whole pages of 4,096 bytes. |
+| `map_data(address, size)` | It maps one or more whole pages of zeros inside the machine, at any time, where neither view maps anything. |
+| `load(name, address, code, spare)` | It adds a routine with a new name, when there's no update. The room has to be at least a byte and inside the machine, and can't touch a data page or overlap another room. |
+| `spawn(name)`, `exit(task)`, `view(task)` | They start a task, end it, and say which view it's in. |
+| `read`, `write`, and their forms for `u8`, `u32` and `u64` | They reach memory as a task does. Numbers are little-endian, and code can't be written. |
+| `room_seen_by(task, name)`, `routine_seen_by(task, address)` | They find a routine in the code that a task reads. Like a read, they fail if the task has exited. |
+| `inspect`, `room_of`, `routine_at` | They read memory and find routines in either view, without a task. |
+| `stage`, `holdout_count()`, `pages_in_use()` | They say where the update stands, how many tasks have yet to switch, and how many pages are allocated. |
 
 ## What's proved
-**Tasks**
-- A checkpoint switches a task exactly when it has yet to switch and every frame that it reports is safe. A frame is safe if it's in a routine whose address, room and bytes are the same in both views. It's also safe at a marked address that no routine has in either view.
-- A switch never moves a routine on that stack, or changes one of its bytes. No other call moves a task to other code.
-- Whatever is marked, a task never switches with a frame in the room that a changed routine has in either view, or with one that's in no routine and no marked range.
-- `mark_firmware` accepts exactly the ranges whose size is at least 1 and that start at 0 or above, and never panics. It marks just those addresses, and changes nothing else: no task's view or reason, no page and no routine. A new machine has no marks, and no other call adds or removes one.
-- Only `spawn` starts a task, and it starts in the view that the others are moving to. Only `exit` ends a task, and only the one that it names. That task's id stays dead.
-- `holdouts` lists exactly the tasks that have yet to switch, each with the name that it was given. Its reason is the outermost frame that held it at its latest checkpoint, named by the routines of its own view. A frame that's in none of those is only called unknown if it wasn't marked at that checkpoint. If it was, the reason names the other view's routine there. If the task hasn't reported since the update began or was rolled back, the reason says so.
-- A checkpoint never panics, allocates or frees.
+The compiler proves these for every input.
 
-**Data**
-- A write succeeds exactly when the task is alive and the whole range is data. It's then in both views at once, and changes no other byte. No other call changes or unmaps data.
-- A read succeeds exactly when the task is alive and the whole range is mapped in its view, and gives what the task's view holds. That goes for the forms for one number too, and `inspect` does the same for a view.
-- No address makes a read, a write or `inspect` panic. A fault names the first address that couldn't be reached, says truly whether that's unmapped or code in that view, and leaves a reader's buffer alone.
-- `map_data` accepts exactly the whole pages inside the machine that neither view maps, and fills them with zeros. Only it, `load`, `begin_entries` and `finish` change what a view maps, and a machine keeps its size.
+- **A task switches just when it should.** One that has yet to switch does so exactly when every frame that it reports is clear. A frame is *clear* if it's in a routine whose address, room and bytes are the same in both views, or at a marked address that no routine has in either. So a switch never moves or changes a routine on that stack.
+- **The list of holdouts is right.** It has exactly the tasks that have yet to switch. Each reason gives the outermost frame that held the task at its latest checkpoint, or says that it hasn't reported yet. Only `exit` ends a task.
+- **Data is shared.** A write is in both views at once, and changes no other byte. No other call changes or unmaps data.
+- **Reads, writes and lookups go by the task's view.** A live task can read exactly what its view maps, and write exactly what's data. A fault names the first address that couldn't be reached. A task's lookups change only when it switches or exits, or a routine is loaded.
+- **A patch does what it says, and no more.** Only a valid one is accepted. The patched view has the rooms and the code that were asked for, every other routine is the same in both views, and each task still sees what it did. No two rooms in a view overlap, and a page is only held twice if the views differ in it.
+- **Old code is kept for as long as it's needed.** Only `finish` gives it up, and only after `confirm`, when no task is left in it. A rollback that's finished leaves the routines and the code pages as they were. Either way, `finish` changes no byte that a task sees.
+- **Setting up changes only what you ask for.** `map_data` and `load` accept exactly what the table says, and disturb no other data or routine. `mark_firmware` only adds its mark.
+- **A call that's refused leaves the machine as it was.**
+- **Checkpoints, reads, writes, `inspect` and `mark_firmware` never panic,** and a checkpoint never allocates or frees.
 
-**Code**
-- A view maps a code page exactly when one of its routines' rooms touches it, and has zeros there outside every room. No two rooms in a view overlap, and none touches data. A page is only held twice if both views map it and they differ in it.
-- `routine_at` names the routine whose room, as `room_of` gives it, has the address, and is none only if there isn't one.
-- `room_seen_by` and `routine_seen_by` succeed exactly when the task is alive, and give those answers for the view that it reads. The answers change only when that task switches or exits, or a routine is loaded.
-- `load` accepts a routine exactly when there's no update, its name is new, and its room is at least a byte, inside the machine, and clear of data and other routines. It puts the code in both views, and changes no other routine. It maps only the pages that the room touches, and the rest of a new page is zeros.
-- `begin` accepts a patch exactly when there's no update, each change names a different routine and fits its room, and some byte would change. The patched view then has the patch's code, the views differ only in the routines that it names, and every task still sees what it did.
-- `begin_entries` accepts a patch only if all of these hold. It's also proved to accept every such patch, provided that it reads the entries correctly, which is only tested.
-  - There's no update, and some routine would change.
-  - No name is listed twice, the added names are new, and the others exist.
-  - New code in place fits, and each new room is at least a byte, inside the machine and clear of data.
-  - No two routines would overlap afterwards.
-- After `begin_entries`, the patched view has the rooms and the code that were asked for, and lacks the routines that were removed. Every other routine is the same in both views, and every task still sees the code and the faults that it did.
-- Neither view's routines or code change from when an update has begun until `finish`, and beginning it doesn't change the base view's. Old code is given up only by `finish`, only after `confirm`, and only when no task is left in it.
-- After `finish`, both views have the patch if it was confirmed. If it was rolled back, they have the routines, rooms, bytes and code pages from before it began. That holds whether or not there are tasks. No byte that a task sees has changed or been unmapped. The page table has no second copy of any page, and the result is how far `pages_in_use`, which counts the pages that the table holds, fell.
-
-A call that's refused leaves the machine as it was.
-
-The rules that say "only" or "no other call" cover each public method of `Machine`, including any that's added later.
-
-**Where the proofs stop**
-- They take your word for each stack and each mark. If a task reports a marked interrupt marker and leaves out the frames that were interrupted, it can switch in the middle of a changed routine.
-- They're about one call at a time, and don't say that an update will ever finish. A frame that never returns can hold up an update, or its rollback, until its task exits.
-- Checkpoints, reads, writes, `inspect` and `mark_firmware` are proved never to panic. For the other calls that's only tested, and the rules above hold whenever the call doesn't panic. Running out of memory isn't covered.
+The proofs take your word for each stack and each mark. They're about one call at a time, and they don't cover a call that panics or runs out of memory.
 
 ## What's only tested
-- **That a switch takes constant time.** test/constant_time.sh counts the work of an update's first checkpoint, of its first and last switches and those between, and of held and settled checkpoints. It fails if any does more on a machine with 40 times the tasks, routines and pages, for a patch in place or one that adds, moves and removes, with or without marked frames. test/frames.sh checks that a marked frame costs just the same under a small patch as under a large one, in each of eight kinds of place, and with up to a million new routines for one on a code page. It also fails if a frame costs more in a deeper stack, or over twice as much on a page of 4,096 routines as on one of 64.
-- **That freed pages are really given back.** tests/finishing.tests measures what a machine holds, apart from spare capacity, and test/freeing.sh watches a process's peak memory through 80 updates of 8 MB.
-- **That a machine doesn't keep growing.** tests/finishing.tests measures it through 100,000 rounds of adding and removing a routine. test/growth.sh counts the heap, spare capacity included, as helpers come and go on pages that keep other routines. It also watches a process's peak as each of 4,096 pages is filled and emptied, and as one helper visits 900,000 empty pages.
-- **That a refused `load`, `map_data` or `begin_entries` takes no memory for the size that it asked for.** tests/refusals.tests draws huge ranges, under a limit on memory.
-- **That a mark takes no memory for its size.** tests/firmware.tests marks the largest range, under a limit on memory.
-- **That `begin_entries` never refuses a valid patch by misreading an entry.** tests/model.tests checks which patches it accepts.
-- **Sharing between threads,** in simulations of up to four cores, one of them through updates that run back to back.
-- **The examples above.** test/readme.sh runs them, and compares what they print with their comments.
-- Which error a refused call gives, apart from a read's or a write's, and the wording of messages.
+- A switch takes constant time. The scripts in test/ count its work on small and large machines, and under small and large patches.
+- Freed pages are really given back, and a machine that keeps adding and removing routines doesn't keep growing.
+- A mark or a refused call takes no memory for the size that it asked for, and `load` makes no copy of its room.
+- `begin_entries` accepts every valid patch. That's proved for `begin`, but here the proof assumes that the entries are read correctly.
+- The calls that aren't proved never to panic, such as `begin` and `finish`, don't do so.
+- A refused call gives the right error, in the right words. The right error is proved only for a read or a write.
+- Threads can share a machine. That's tested in simulations of up to four cores.
+- The examples on this page print what their comments say.
 
-tests/model.tests also compares a machine with a plain model through long runs of updates.
+The tests in tests/model/ also compare a machine with a plain model, through long runs of updates.
 
-## Speed
-A switch sets one field and lowers one count. The check before it looks up each frame by a binary search of the routines on one page, and goes through the marks only for a frame that's in none, or that holds its task. Whether the patch puts a routine at a marked frame is one bit in a table. bench/main.stet gave these times on one core. The larger machine doesn't fit in the processor's caches.
+## Limits
+- **An update may never finish.** A frame that never returns can hold up an update, or its rollback, until its task exits.
+- **The page table is flat, which rules out a machine as large as 2^48 bytes.** It takes 24 bytes for each page, mapped or not, or 24 MB for a machine of 4 GB. The index of routines takes as much again for each page up to the highest that has had code, and never shrinks.
+- **`begin_entries` may copy every page of a routine that it moves or resizes,** even those that end up the same. It frees those copies before it returns. Growing a routine of 512 MB by one byte took a process's peak memory from 543 MB to 1,063 MB.
+- **Some memory stays in use after a busy spell.** The tables of routines and tasks keep space for the most that there have been at once. An update's new rooms take about 512 bytes for each page that they partly cover and 2 KB for each 64 pages that they touch. `finish` frees all of that but 24 bytes for each 64 pages, up to the highest that has had a new room.
+- **A switch takes constant time, but reading the stack doesn't.** Each frame takes a binary search of one page's routines, and may take a pass over the marks. That doesn't depend on the size of the patch.
+- **The supervisor's calls take longer.** Beginning and finishing an update take time for each routine and page in the patch, about 1 µs for each small routine that moves. Beginning also zeroes up to one bit for each routine in the machine. `holdouts` takes time for the most tasks that there have been at once, and `pages_in_use` for every page.
+
+bench/main.stet gave these times on one core.
 
 | | 100 routines, 1,000 tasks | 1,000,000 of each |
 |-|-:|-:|
@@ -191,7 +169,3 @@ A switch sets one field and lowers one count. The check before it looks up each 
 | One that switches, with 17 scattered frames | 220 ns | 790 ns |
 | One that switches, with 16 of its 17 frames in the last of 8 marks | 220 ns | 180 ns |
 | `read_u32` | 3 ns | 3 ns |
-
-`begin`, `begin_entries` and `finish` take time in proportion to the patched routines and pages, and `holdouts` to the most tasks that there have been at once. Beginning an update also clears up to one bit for each routine in the machine, and sorts the routines that it adds or moves. Until it's finished, finding one of those by its address is a binary search of them all, which `routine_at`, `routine_seen_by` and `holdouts` may do. A checkpoint never does. With a million routines, moving them all takes about 1 µs each to begin and 0.7 µs to finish. While it runs, `begin_entries` may copy a page of a moved routine that ends up the same, and it frees that copy before it returns.
-
-The page table takes 24 bytes for each page, mapped or not, which is 24 MB for a machine of 4 GB. The index of routines takes as much again for each page up to the last one that has had code, and is extended by the `load` or the `finish` that first needs it. It never shrinks, but the machine's size limits it. Each page's list in it grows and shrinks with the routines that are there. The tables of routines keep room for the most that there have been at once. During an update, the table of new rooms takes about 512 bytes for each page that they partly cover, and about 2 KB for each 64 pages that they touch. `finish` frees all of it but 24 bytes for each 64 pages, up to the last that has had one.
